@@ -1,0 +1,103 @@
+// A sequence of pieces, kept in an AVL tree that's searched by cumulative quantity.
+//
+// Positions count units from the front. Callers check them, and check that the quantity will still
+// fit in an Int.
+
+import ./pieces { Piece }
+
+// A subtree's quantity and height are stored beside the pointer to it, so that searching and
+// rebalancing never load a node that's off their path.
+pub type Tree { pub readonly quantity: Int, height: Int, root: Box<Node>? }
+
+type Node { left: Tree, piece: Piece, right: Tree }
+
+pub fn Tree.new() -> Tree { Tree { quantity: 0, height: 0, root: none } }
+
+// The position at which this node's own piece starts, within its subtree.
+fn Node.start(self) -> Int { @left.quantity }
+
+// The position at which this node's own piece ends, within its subtree.
+fn Node.end(self) -> Int { @left.quantity + @piece.quantity() }
+
+// How much taller the right subtree is than the left.
+fn Node.lean(self) -> Int { @right.height - @left.height }
+
+// Adds the pieces at `from..to` to `out`, trimmed to that range. It may reach past either end.
+pub fn Tree.collect(self, from: Int, to: Int, edit out: List<Piece>) {
+  node = @root else return
+  start = node.start()
+  end = node.end()
+  if from < start { node.left.collect(from, to, edit out) }
+
+  first = max(from, start)
+  last = min(to, end)
+  if first < last { out.push(node.piece.slice(first - start, last - start)) }
+
+  if to > end { node.right.collect(from - end, to - end, edit out) }
+}
+
+// Inserts a piece so that it starts at `at`. If that's inside another piece, it cuts that in two.
+pub fn Tree.insert(edit self, at: Int, take piece: Piece) {
+  edit node = @root else {
+    self = tree_of(Box.of(Node { left: Tree(), piece, right: Tree() }))
+    return
+  }
+
+  start = node.start()
+  end = node.end()
+  if at <= start {
+    node.left.insert(at, piece)
+  } else if at >= end {
+    node.right.insert(at - end, piece)
+  } else {
+    (head, tail) = node.piece.split(at - start)
+    node.left.insert(start, head)
+    node.piece = piece
+    node.right.insert(0, tail)
+  }
+
+  @rebalance()
+}
+
+// Restores the balance, the quantity and the height after a change just below the root. The heights
+// of the root's subtrees may differ by up to 2.
+fn Tree.rebalance(edit self) {
+  edit node = @root else return
+  if node.lean() < -1 {
+    if node.left.root is some(child) and child.lean() > 0 { node.left.rotate_left() }
+    @rotate_right()
+  } else if node.lean() > 1 {
+    if node.right.root is some(child) and child.lean() < 0 { node.right.rotate_right() }
+    @rotate_left()
+  } else {
+    self = tree_of(@take_root())
+  }
+}
+
+// Lifts the root's right child above it.
+fn Tree.rotate_left(edit self) {
+  var parent = @take_root(), child = parent.right.take_root()
+  swap(edit parent.right, edit child.left)
+  child.left = tree_of(parent)
+  self = tree_of(child)
+}
+
+// Lifts the root's left child above it.
+fn Tree.rotate_right(edit self) {
+  var parent = @take_root(), child = parent.left.take_root()
+  swap(edit parent.left, edit child.right)
+  child.right = tree_of(parent)
+  self = tree_of(child)
+}
+
+fn Tree.take_root(edit self) -> Box<Node> {
+  replace(edit self, Tree()).root else panic("only a tree that has a root is rebalanced")
+}
+
+fn tree_of(take node: Box<Node>) -> Tree {
+  Tree {
+    quantity: node.end() + node.right.quantity,
+    height: max(node.left.height, node.right.height) + 1,
+    root: node,
+  }
+}

@@ -1,0 +1,36 @@
+import ./pieces { Lot }
+
+fn Tree.labels(self) -> Text {
+  var out = List<Piece>()
+  @collect(0, @quantity, edit out)
+  out.map(piece => "{piece.lot.label}{piece.start}-{piece.end}").join(" ")
+}
+
+// Whether every subtree is balanced, and has the right quantity and height.
+fn Tree.is_sound(self) -> Bool {
+  node = @root else return @quantity == 0 and @height == 0
+  node.left.is_sound()
+    and node.right.is_sound()
+    and (node.left.height - node.right.height).abs() <= 1
+    and @height == max(node.left.height, node.right.height) + 1
+    and @quantity == node.left.quantity + node.piece.quantity() + node.right.quantity
+}
+
+test "an insert inside a piece cuts it in two" {
+  var tree = Tree()
+  tree.insert(0, Lot(1, "a", 5).whole())
+  tree.insert(5, Lot(2, "b", 2).whole())
+  tree.insert(3, Lot(3, "c", 4).whole())
+  expect tree.labels() == "a0-3 c0-4 a3-5 b0-2"
+}
+
+test "the tree stays balanced wherever pieces go in" {
+  var tree = Tree()
+  eighths = each(0..=8)
+  for id in 0..300 {
+    tree.insert(tree.quantity * eighths / 8, Lot(id, "a", 5).whole())
+    expect tree.is_sound()
+  }
+
+  expect tree.quantity == 1500
+}
