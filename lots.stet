@@ -1,13 +1,90 @@
-// A queue of divisible lots that's addressed by quantity.
+// A queue of divisible lots that's addressed by quantity, such as liquid in a pipeline, fabric on a
+// roll or stock in a warehouse.
+//
+// Every list of pieces is in order from front to back. A call that fails changes nothing.
 
 pub module
 
 import ./pieces
+import ./tree { Tree }
 
 pub type Lot = pieces.Lot
 pub type LotError = pieces.LotError
 pub type Piece = pieces.Piece
 pub type Total = pieces.Total
+
+// The `amount` units at position `at` aren't all among the `quantity` that the queue holds.
+pub data OutOfRange { at: Int, amount: Int, quantity: Int }
+
+// A piece of `amount` units is more than the queue has `room` for.
+pub data NoRoom { amount: Int, room: Int }
+
+OutOfRange is Shown {
+  fn text(self) -> Text {
+    "position {@at} and amount {@amount} are out of range for a queue that holds {@quantity}"
+  }
+}
+
+NoRoom is Shown {
+  fn text(self) -> Text {
+    "a piece of {@amount} doesn't fit in the room that's left, {@room}"
+  }
+}
+
+pub type Capacity = Int where it >= 0
+
+// A sequence of pieces. A position is the number of units between it and the front.
+pub type Queue { pub readonly capacity: Capacity, contents: Tree }
+
+// Makes an empty queue. By default it holds as many units as an Int can count.
+pub fn Queue.new(capacity: Capacity = Int.max_value()) -> Queue {
+  Queue { capacity, contents: Tree() }
+}
+
+// Returns the number of units that the queue holds.
+pub fn Queue.quantity(self) -> Int { @contents.quantity }
+
+// Returns the number of units that can be added without displacing any.
+pub fn Queue.room(self) -> Int { @capacity - @quantity() }
+
+// Returns all the pieces, from front to back.
+pub fn Queue.pieces(self) -> List<Piece> { @contents.read(0, @quantity()) }
+
+// Returns the sum of all the pieces' shares of a total. It visits every piece.
+pub fn Queue.total(self, name: Str) -> i128 { sum_shares(@pieces(), name) }
+
+// Returns the pieces that make up the `amount` units at position `at`, and leaves them in place.
+pub fn Queue.peek(self, at: Int, amount: Int) -> List<Piece> fails OutOfRange {
+  @check_range(at, amount)
+  @contents.read(at, amount)
+}
+
+// Adds a piece so that it starts at position `at`, which may be inside another piece.
+pub fn Queue.insert(edit self, at: Int, take piece: Piece) fails OutOfRange | NoRoom {
+  @check_range(at, 0)
+  @check_room(piece)
+  @contents.insert(at, piece)
+}
+
+pub fn Queue.push_front(edit self, take piece: Piece) fails NoRoom {
+  @check_room(piece)
+  @contents.insert(0, piece)
+}
+
+pub fn Queue.push_back(edit self, take piece: Piece) fails NoRoom {
+  @check_room(piece)
+  @contents.insert(@quantity(), piece)
+}
+
+fn Queue.check_range(self, at: Int, amount: Int) fails OutOfRange {
+  if at < 0 or amount < 0 or amount > @quantity() - at {
+    fail OutOfRange { at, amount, quantity: @quantity() }
+  }
+}
+
+fn Queue.check_room(self, piece: Piece) fails NoRoom {
+  if piece.quantity() > @room() { fail NoRoom { amount: piece.quantity(), room: @room() } }
+}
 
 // Adds up the pieces' shares of a total. The sum for several lots may not fit in an Int.
 pub fn sum_shares(list: [Piece], name: Str) -> i128 {

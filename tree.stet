@@ -22,8 +22,15 @@ fn Node.end(self) -> Int { @left.quantity + @piece.quantity() }
 // How much taller the right subtree is than the left.
 fn Node.lean(self) -> Int { @right.height - @left.height }
 
+// Returns the pieces that make up the `amount` units at `at`.
+pub fn Tree.read(self, at: Int, amount: Int) -> List<Piece> {
+  var out = List<Piece>()
+  @collect(at, at + amount, edit out)
+  out
+}
+
 // Adds the pieces at `from..to` to `out`, trimmed to that range. It may reach past either end.
-pub fn Tree.collect(self, from: Int, to: Int, edit out: List<Piece>) {
+fn Tree.collect(self, from: Int, to: Int, edit out: List<Piece>) {
   node = @root else return
   start = node.start()
   end = node.end()

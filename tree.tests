@@ -1,9 +1,7 @@
 import ./pieces { Lot }
 
 fn Tree.labels(self) -> Text {
-  var out = List<Piece>()
-  @collect(0, @quantity, edit out)
-  out.map(piece => "{piece.lot.label}{piece.start}-{piece.end}").join(" ")
+  @read(0, @quantity).map(piece => "{piece.lot.label}{piece.start}-{piece.end}").join(" ")
 }
 
 // Whether every subtree is balanced, and has the right quantity and height.
