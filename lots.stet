@@ -76,6 +76,20 @@ pub fn Queue.push_back(edit self, take piece: Piece) fails NoRoom {
   @contents.insert(@quantity(), piece)
 }
 
+// Removes the `amount` units at position `at`, and returns their pieces. What was behind them moves
+// up to close the gap.
+pub fn Queue.draw(edit self, at: Int, amount: Int) -> List<Piece> fails OutOfRange {
+  @check_range(at, amount)
+  @contents.remove(at, amount)
+}
+
+pub fn Queue.draw_front(edit self, amount: Int) -> List<Piece> fails OutOfRange { @draw(0, amount) }
+
+pub fn Queue.draw_back(edit self, amount: Int) -> List<Piece> fails OutOfRange {
+  @check_range(0, amount)
+  @draw(@quantity() - amount, amount)
+}
+
 fn Queue.check_range(self, at: Int, amount: Int) fails OutOfRange {
   if at < 0 or amount < 0 or amount > @quantity() - at {
     fail OutOfRange { at, amount, quantity: @quantity() }

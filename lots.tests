@@ -52,3 +52,43 @@ test "a queue with no stated capacity fills up before its quantity can overflow"
   queue.push_back(lot(1, "a", Int.max_value()))
   expect queue.push_back(lot(2, "b", 1)) fails NoRoom { amount: 1, room: 0 }
 }
+
+test "a draw returns each piece's lot and offsets, and the totals go with it" {
+  var queue = stocked()
+  drawn = queue.draw(3, 6)
+  expect outline(drawn) == "a3-5 b0-3 c0-1" and drawn.map(piece => piece.lot.id) == [1, 2, 3]
+  expect drawn.map(piece => piece.share("cost")) == [41, 100, 2]
+  expect outline(queue.pieces()) == "a0-3 c1-4" and queue.total("cost") == 67
+}
+
+test "a draw from inside a lot leaves both of its ends" {
+  var queue = stocked()
+  expect outline(queue.draw(1, 2)) == "a1-3"
+  expect outline(queue.pieces()) == "a0-1 a3-5 b0-3 c0-4"
+}
+
+test "draws from the two ends empty the queue" {
+  var queue = stocked()
+  expect outline(queue.draw_back(5)) == "b2-3 c0-4"
+  expect outline(queue.draw_front(7)) == "a0-5 b0-2"
+  expect queue.pieces().is_empty() and queue.draw_front(0).is_empty()
+}
+
+test "a draw of more than is there, or of less than nothing, is refused whole" {
+  var queue = stocked()
+  amount = each(13, -1, Int.max_value(), Int.min_value())
+  expect queue.draw_front(amount) fails OutOfRange { at: 0, amount, quantity: 12 }
+  expect queue.draw_back(amount) fails OutOfRange { at: 0, amount, quantity: 12 }
+  expect queue.draw(1, amount) fails OutOfRange { at: 1, amount, quantity: 12 }
+  expect queue.draw(10, 3) fails OutOfRange { at: 10, amount: 3, quantity: 12 }
+  expect queue.peek(10, 3) fails OutOfRange { at: 10, amount: 3, quantity: 12 }
+  expect queue.pieces() == stocked().pieces()
+}
+
+test "a thousand draws of one unit cost what one draw of a thousand does" {
+  var queue = Queue(), paid = i128(0)
+  queue.push_back(lot(1, "a", 3000, 1000))
+  at_once = sum_shares(queue.peek(700, 1000), "cost")
+  for _ in 0..1000 { paid += sum_shares(queue.draw(700, 1), "cost") }
+  expect paid == at_once and paid == 333 and queue.total("cost") == 667
+}

@@ -66,6 +66,58 @@ pub fn Tree.insert(edit self, at: Int, take piece: Piece) {
   @rebalance()
 }
 
+// Removes the `amount` units at `at`, and returns their pieces.
+pub fn Tree.remove(edit self, at: Int, amount: Int) -> List<Piece> {
+  var out = List<Piece>(), remaining = amount
+  while remaining > 0 {
+    piece = @remove_piece(at, remaining)
+    remaining -= piece.quantity()
+    out.push(piece)
+  }
+
+  out
+}
+
+// Removes the units from `at` to the end of the piece that it's in, but no more than `most`.
+fn Tree.remove_piece(edit self, at: Int, most: Int) -> Piece {
+  edit node = @root else panic("the position is inside the tree")
+  start = node.start()
+  end = node.end()
+  removed = if at < start {
+    node.left.remove_piece(at, most)
+  } else if at >= end {
+    node.right.remove_piece(at - end, most)
+  } else if at > start or most < end - start {
+    node.cut_out(at - start, min(most, end - at))
+  } else if node.right.quantity > 0 {
+    // The next piece moves up to take this one's place.
+    next = node.right.remove_piece(0, node.right.quantity)
+    replace(edit node.piece, next)
+  } else {
+    piece = copy node.piece
+    self = replace(edit node.left, Tree())
+    return piece
+  }
+
+  @rebalance()
+  removed
+}
+
+// Removes the `amount` units at `from` in this node's piece, which has to have some left over.
+fn Node.cut_out(edit self, from: Int, amount: Int) -> Piece {
+  to = from + amount
+  size = @piece.quantity()
+  removed = @piece.slice(from, to)
+  if from == 0 {
+    @piece = @piece.slice(to, size)
+  } else {
+    if to < size { @right.insert(0, @piece.slice(to, size)) }
+    @piece = @piece.slice(0, from)
+  }
+
+  removed
+}
+
 // Restores the balance, the quantity and the height after a change just below the root. The heights
 // of the root's subtrees may differ by up to 2.
 fn Tree.rebalance(edit self) {

@@ -32,3 +32,30 @@ test "the tree stays balanced wherever pieces go in" {
 
   expect tree.quantity == 1500
 }
+
+test "the tree stays balanced wherever units come out" {
+  var tree = Tree()
+  for id in 0..100 { tree.insert(tree.quantity, Lot(id, "a", 12).whole()) }
+
+  eighths = each(0..=8)
+  amount = each(2, 12, 50)
+  while tree.quantity > 0 {
+    _ = tree.remove((tree.quantity - amount) * eighths / 8, amount)
+    expect tree.is_sound()
+  }
+}
+
+test "the tree stays balanced through any mix of changes" (changes: List<(Bool, u8, u8)>) {
+  var tree = Tree()
+  for id in 0..20 { tree.insert(0, Lot(id, "a", 12).whole()) }
+  for (is_insert, place, size) in changes {
+    at = tree.quantity * place / 255
+    if is_insert {
+      tree.insert(at, Lot(0, "b", Int(size) + 1).whole())
+    } else {
+      _ = tree.remove(at, min(Int(size), tree.quantity - at))
+    }
+
+    expect tree.is_sound()
+  }
+}
