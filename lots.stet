@@ -1,6 +1,7 @@
 // A queue of divisible lots that's addressed by quantity, such as liquid in a pipeline, fabric on a
 // roll or stock in a warehouse.
 //
+// Whenever two pieces that were adjacent in the same lot meet again, they become one piece.
 // Every list of pieces is in order from front to back. A call that fails changes nothing.
 
 pub module

@@ -92,3 +92,36 @@ test "a thousand draws of one unit cost what one draw of a thousand does" {
   for _ in 0..1000 { paid += sum_shares(queue.draw(700, 1), "cost") }
   expect paid == at_once and paid == 333 and queue.total("cost") == 667
 }
+
+test "putting back what was drawn makes the lots whole again" {
+  var queue = stocked()
+  at = each(0..12)
+  for piece in reverse queue.draw(at, each(1..=12 - at)) { queue.insert(at, piece) }
+  expect queue.pieces() == stocked().pieces()
+}
+
+test "drawing out what came between two pieces rejoins them" {
+  var queue = stocked()
+  queue.insert(2, lot(4, "d", 3))
+  _ = queue.draw(2, 2)
+  expect outline(queue.pieces()) == "a0-2 d2-3 a2-5 b0-3 c0-4"
+  _ = queue.draw(2, 1)
+  expect queue.pieces() == stocked().pieces()
+}
+
+test "a lot that's moved to another queue a unit at a time arrives whole" {
+  var source = stocked(), target = Queue()
+  while source.quantity() > 0 {
+    for piece in source.draw_back(1) { target.push_front(piece) }
+  }
+
+  expect target.pieces() == stocked().pieces()
+}
+
+test "pieces stay apart if they're out of order, or only look as if they're from one lot" {
+  var queue = Queue()
+  queue.push_back(lot(1, "a", 9).slice(3, 6))
+  queue.push_back(lot(1, "a", 9).slice(0, 3))
+  queue.push_back(lot(2, "a", 9).slice(3, 9))
+  expect outline(queue.pieces()) == "a3-6 a0-3 a3-9"
+}

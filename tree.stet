@@ -1,5 +1,7 @@
 // A sequence of pieces, kept in an AVL tree that's searched by cumulative quantity.
 //
+// Neighbors that were adjacent in the same lot are always kept as one piece.
+//
 // Positions count units from the front. Callers check them, and check that the quantity will still
 // fit in an Int.
 
@@ -45,6 +47,51 @@ fn Tree.collect(self, from: Int, to: Int, edit out: List<Piece>) {
 
 // Inserts a piece so that it starts at `at`. If that's inside another piece, it cuts that in two.
 pub fn Tree.insert(edit self, at: Int, take piece: Piece) {
+  end = at + piece.quantity()
+  @insert_piece(at, piece)
+  @rejoin(at)
+  @rejoin(end)
+}
+
+// Removes the `amount` units at `at`, and returns their pieces.
+pub fn Tree.remove(edit self, at: Int, amount: Int) -> List<Piece> {
+  removed = @remove_pieces(at, amount)
+  @rejoin(at)
+  removed
+}
+
+// If two pieces meet at `at`, and were adjacent in the same lot, makes them one.
+fn Tree.rejoin(edit self, at: Int) {
+  if at == 0 or at == @quantity { return }
+  (before, after) = @neighbors(at) else return
+  joined = before.join(after) else return
+  start = at - before.quantity()
+  _ = @remove_pieces(start, joined.quantity())
+  @insert_piece(start, joined)
+}
+
+// Returns the two pieces that meet at `at`, if any do.
+fn Tree.neighbors(self, at: Int) -> (Piece, Piece)? {
+  node = try @root
+  if at < node.start() { return node.left.neighbors(at) }
+  if at == node.start() { return (try node.left.last(), node.piece) }
+  if at < node.end() { return none }
+  if at == node.end() { return (node.piece, try node.right.first()) }
+  node.right.neighbors(at - node.end())
+}
+
+fn Tree.first(self) -> Piece? {
+  node = try @root
+  node.left.first() else node.piece
+}
+
+fn Tree.last(self) -> Piece? {
+  node = try @root
+  node.right.last() else node.piece
+}
+
+// Like `insert`, but doesn't rejoin the piece with its neighbors.
+fn Tree.insert_piece(edit self, at: Int, take piece: Piece) {
   edit node = @root else {
     self = tree_of(Box.of(Node { left: Tree(), piece, right: Tree() }))
     return
@@ -53,21 +100,21 @@ pub fn Tree.insert(edit self, at: Int, take piece: Piece) {
   start = node.start()
   end = node.end()
   if at <= start {
-    node.left.insert(at, piece)
+    node.left.insert_piece(at, piece)
   } else if at >= end {
-    node.right.insert(at - end, piece)
+    node.right.insert_piece(at - end, piece)
   } else {
     (head, tail) = node.piece.split(at - start)
-    node.left.insert(start, head)
+    node.left.insert_piece(start, head)
     node.piece = piece
-    node.right.insert(0, tail)
+    node.right.insert_piece(0, tail)
   }
 
   @rebalance()
 }
 
-// Removes the `amount` units at `at`, and returns their pieces.
-pub fn Tree.remove(edit self, at: Int, amount: Int) -> List<Piece> {
+// Like `remove`, but doesn't rejoin the pieces that it brings together.
+fn Tree.remove_pieces(edit self, at: Int, amount: Int) -> List<Piece> {
   var out = List<Piece>(), remaining = amount
   while remaining > 0 {
     piece = @remove_piece(at, remaining)
@@ -111,7 +158,7 @@ fn Node.cut_out(edit self, from: Int, amount: Int) -> Piece {
   if from == 0 {
     @piece = @piece.slice(to, size)
   } else {
-    if to < size { @right.insert(0, @piece.slice(to, size)) }
+    if to < size { @right.insert_piece(0, @piece.slice(to, size)) }
     @piece = @piece.slice(0, from)
   }
 
