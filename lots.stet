@@ -77,6 +77,46 @@ pub fn Queue.push_back(edit self, take piece: Piece) fails NoRoom {
   @contents.insert(@quantity(), piece)
 }
 
+// Adds a piece at the back, and returns whatever that forces out of the front. If the piece is
+// larger than the capacity, its own first units pass straight through.
+pub fn Queue.push_back_displacing(edit self, take piece: Piece) -> List<Piece> {
+  size = piece.quantity()
+  staying = min(size, @capacity)
+  var displaced = @contents.remove(0, max(staying - @room(), 0))
+  if staying > 0 {
+    @contents.insert(@quantity(), piece.slice(size - staying, size))
+  }
+
+  if staying < size { add_joining(edit displaced, piece.slice(0, size - staying)) }
+  displaced
+}
+
+// Adds a piece at the front, and returns whatever that forces out of the back. If the piece is
+// larger than the capacity, its own last units pass straight through.
+pub fn Queue.push_front_displacing(edit self, take piece: Piece) -> List<Piece> {
+  size = piece.quantity()
+  staying = min(size, @capacity)
+  var displaced = List<Piece>()
+  if staying < size { displaced.push(piece.slice(staying, size)) }
+
+  excess = max(staying - @room(), 0)
+  for next in take @contents.remove(@quantity() - excess, excess) {
+    add_joining(edit displaced, next)
+  }
+
+  if staying > 0 { @contents.insert(0, piece.slice(0, staying)) }
+  displaced
+}
+
+// Adds a piece to the end of a list, as part of the last one if it continues that.
+fn add_joining(edit list: List<Piece>, take piece: Piece) {
+  if edit list.last() is some(last) and last.join(piece) is some(joined) {
+    last = joined
+  } else {
+    list.push(piece)
+  }
+}
+
 // Removes the `amount` units at position `at`, and returns their pieces. What was behind them moves
 // up to close the gap.
 pub fn Queue.draw(edit self, at: Int, amount: Int) -> List<Piece> fails OutOfRange {

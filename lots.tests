@@ -125,3 +125,43 @@ test "pieces stay apart if they're out of order, or only look as if they're from
   queue.push_back(lot(2, "a", 9).slice(3, 9))
   expect outline(queue.pieces()) == "a3-6 a0-3 a3-9"
 }
+
+test "a displacing push fills the room first, and then forces out the far end" {
+  var queue = stocked(14)
+  expect queue.push_back_displacing(lot(4, "d", 1)).is_empty()
+  expect outline(queue.push_back_displacing(lot(5, "e", 7))) == "a0-5 b0-1"
+  expect outline(queue.push_front_displacing(lot(6, "f", 9))) == "c3-4 d0-1 e0-7"
+  expect outline(queue.pieces()) == "f0-9 b1-3 c0-3"
+}
+
+test "a piece that's larger than the container passes partly through" {
+  var queue = stocked(12)
+  expect outline(queue.push_back_displacing(lot(4, "d", 15))) == "a0-5 b0-3 c0-4 d0-3"
+  expect outline(queue.push_front_displacing(lot(5, "e", 15))) == "e12-15 d3-15"
+  expect outline(queue.pieces()) == "e0-12"
+}
+
+test "what passes through rejoins what it forces out" {
+  whole = lot(1, "a", 20)
+  var forward = Queue(4), backward = Queue(4)
+  forward.push_back(whole.slice(0, 3))
+  expect outline(forward.push_back_displacing(whole.slice(3, 20))) == "a0-16"
+  backward.push_front(whole.slice(17, 20))
+  expect outline(backward.push_front_displacing(whole.slice(0, 17))) == "a4-20"
+}
+
+test "a container with no capacity passes everything through" {
+  var queue = Queue(0)
+  piece = lot(1, "a", 5)
+  expect queue.push_back_displacing(piece) == [piece]
+  expect queue.push_front_displacing(piece) == [piece]
+  expect queue.quantity() == 0
+}
+
+test "the largest piece displaces the largest contents" {
+  most = Int.max_value()
+  var queue = Queue()
+  queue.push_back(lot(1, "a", most))
+  expect queue.push_back_displacing(lot(2, "b", most)) == [lot(1, "a", most)]
+  expect queue.push_front_displacing(lot(3, "c", most)) == [lot(2, "b", most)]
+}
