@@ -1,0 +1,38 @@
+// Times each kind of call on a queue of a million lots, and checks that no cost is lost.
+
+import lots { Lot, Piece, Queue, sum_shares }
+import random
+
+const count = 1_000_000
+const lot_size = 100
+const lot_cost = 997
+
+fn fresh(id: Int) -> Piece { Lot(id, "lot", lot_size, [("cost", lot_cost)]).whole() }
+
+fn time<E>(name: Str, call: fn(Int) fails E) fails E {
+  start = Clock.monotonic()
+  for turn in 0..count { call(turn) }
+  Console.print("{name}: {(Clock.monotonic() - start).micros() * 1000 / count} ns")
+}
+
+fn main() -> u8 {
+  var queue = Queue(count * lot_size), rng = random.new(1), paid = i128(0)
+  time("push a new lot", id => queue.push_back(fresh(id)))
+  time("push a new lot, displacing another", id => {
+    paid += sum_shares(queue.push_back_displacing(fresh(count + id)), "cost")
+  })
+
+  time("draw from the front", _ => { paid += sum_shares(queue.draw_front(7), "cost") })
+  time("draw from anywhere, and put it back", _ => {
+    at = rng.below(queue.quantity() - 7)
+    for piece in reverse queue.draw(at, 7) { queue.insert(at, piece) }
+  })
+
+  time("draw from anywhere", _ => {
+    paid += sum_shares(queue.draw(rng.below(queue.quantity() - 7), 7), "cost")
+  })
+
+  paid += sum_shares(queue.draw_front(queue.quantity()), "cost")
+  Console.print("{paid} came out, of {2 * count * lot_cost} that went in")
+  if paid == 2 * count * lot_cost { 0 } else { 1 }
+}
