@@ -6,8 +6,10 @@
 
 pub module
 
-import ./pieces
+import ./pieces { units_of, worth }
 import ./tree { Tree }
+
+pub type Unit = pieces.Unit
 
 pub type Lot = pieces.Lot
 pub type LotError = pieces.LotError
@@ -143,7 +145,14 @@ fn Queue.check_room(self, piece: Piece) fails NoRoom {
 
 // Adds up the pieces' shares of a total. The sum for several lots may not fit in an Int.
 pub fn sum_shares(list: [Piece], name: Str) -> i128 {
+  claim result == worth(units_of(list), name)
+
   var sum = i128(0)
-  for piece in list { sum += piece.share(name) }
+  for at, piece in list {
+    invariant sum == worth(units_of(list[..at]), name)
+
+    sum += piece.share(name)
+  }
+
   sum
 }

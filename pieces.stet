@@ -27,11 +27,25 @@ LotError is Shown {
 // Makes a lot. Give each one its own id, which is what tells it from another that looks the same.
 pub fn Lot.new(id: Int, label: Str, quantity: Int, totals: [(Str, Int)] = []) -> Lot
     fails LotError {
+  claim succeeds == (quantity >= 1 and has_distinct_names(totals))
+  claim if succeeds {
+    result.id == id and result.label == label and result.quantity == quantity
+  }
+
+  claim if succeeds {
+    every (name, amount) in totals { result.total(name) == amount }
+  }
+
   // An empty lot would have no unit to carry its totals, so they'd be lost.
   if quantity < 1 { fail :no_quantity(quantity) }
 
   var names = Set<Text>()
-  for (name, _) in totals {
+  for at, (name, _) in totals {
+    invariant has_distinct_names(totals[..at])
+    invariant every seen: Text {
+      names.has(seen) == any i in 0..at { totals[i].0 == seen }
+    }
+
     if names.has(name) { fail :repeated_total(name) }
     names.add(name)
   }
@@ -46,6 +60,8 @@ pub fn Lot.total(self, name: Str) -> Int {
 
 // Returns the whole lot as one piece.
 pub fn Lot.whole(take self) -> Piece {
+  claim identical(result.lot.value, old self) and result.start == 0 and result.end == old @quantity
+
   end = @quantity
   Piece { lot: Frozen.of(self), start: 0, end }
 }
@@ -54,6 +70,9 @@ pub fn Lot.whole(take self) -> Piece {
 // charge and an equal refund cancel in every piece.
 fn Lot.carried_before(self, offset: Int, total: Int) -> Int {
   require 0 <= offset <= @quantity
+
+  claim result == total * offset / @quantity
+  claim never panics
 
   Int(i128(total) * offset / @quantity)
 }
@@ -73,6 +92,14 @@ pub fn Piece.quantity(self) -> Int { @end - @start }
 // Returns this piece's share of the lot's total with this name. Each cut is rounded once, from the
 // lot's own figures, so the pieces on its two sides always agree on it.
 pub fn Piece.share(self, name: Str) -> Int {
+  claim result == worth(@units(), name)
+
+  // A whole lot carries exactly its total, and no share is a whole unit from its exact proportion.
+  claim if @quantity() == @lot.quantity { result == @lot.total(name) }
+  claim (result * @lot.quantity - @lot.total(name) * @quantity()).abs() < @lot.quantity
+  claim never panics
+
+  proof shares_telescope(@lot.value, @start, @end, name)
   total = @lot.total(name)
   @lot.carried_before(@end, total) - @lot.carried_before(@start, total)
 }
@@ -81,6 +108,8 @@ pub fn Piece.share(self, name: Str) -> Int {
 pub fn Piece.slice(self, from: Int, to: Int) -> Piece {
   require 0 <= from < to <= @quantity()
 
+  claim result.units() == @units()[from..to]
+
   Piece { lot: @lot, start: @start + from, end: @start + to }
 }
 
@@ -88,11 +117,52 @@ pub fn Piece.slice(self, from: Int, to: Int) -> Piece {
 pub fn Piece.split(self, amount: Int) -> (Piece, Piece) {
   require 0 < amount < @quantity()
 
+  claim result.0.quantity() == amount and result.0.units() + result.1.units() == @units()
+
   (@slice(0, amount), @slice(amount, @quantity()))
 }
 
 // Returns the two as one piece, or none unless `next` came right after this one in the same lot.
 pub fn Piece.join(self, next: Piece) -> Piece? {
+  claim (result is not none) == (@lot == next.lot and @end == next.start)
+  claim if result is some(joined) { joined.units() == @units() + next.units() }
+
   if @end != next.start or @lot != next.lot { return none }
   Piece { lot: @lot, start: @start, end: next.end }
+}
+
+// The claims describe a piece, a list of pieces and a queue alike by the units that they hold. None
+// of what follows is compiled.
+
+// One unit of quantity, known by the lot that it came from and its offset there.
+pub spec data Unit { lot: Lot, offset: Int }
+
+pub spec fn Piece.units(self) -> [Unit] {
+  claim result.size == @end - @start
+
+  range_list(@start, @end).map(offset => Unit { lot: @lot.value, offset })
+}
+
+pub spec fn units_of(list: [Piece]) -> [Unit] { list.flat_map(piece => piece.units()) }
+
+// How much of a total some units carry. Each one carries a fixed amount, wherever it goes.
+pub spec fn worth(units: [Unit], name: Str) -> Int {
+  units.sum(unit => carried(unit.lot, unit.offset + 1, name) - carried(unit.lot, unit.offset, name))
+}
+
+spec fn has_distinct_names(totals: [(Str, Int)]) -> Bool {
+  every i in 0..totals.size {
+    every j in 0..i { totals[i].0 != totals[j].0 }
+  }
+}
+
+spec fn carried(lot: Lot, offset: Int, name: Str) -> Int { lot.total(name) * offset / lot.quantity }
+
+proof fn shares_telescope(lot: Lot, start: Int, end: Int, name: Str) {
+  require start <= end
+  decreases end - start
+  claim worth(range_list(start, end).map(offset => Unit { lot, offset }), name)
+    == carried(lot, end, name) - carried(lot, start, name)
+
+  if start < end { shares_telescope(lot, start, end - 1, name) }
 }
