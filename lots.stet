@@ -38,6 +38,8 @@ pub type Capacity = Int where it >= 0
 
 // A sequence of pieces. A position is the number of units between it and the front.
 pub type Queue { pub readonly capacity: Capacity, contents: Tree }
+  claim @contents.is_valid()
+  claim @contents.quantity <= @capacity
 
 // Makes an empty queue. By default it holds as many units as an Int can count.
 pub fn Queue.new(capacity: Capacity = Int.max_value()) -> Queue {

@@ -5,7 +5,7 @@
 // Positions count units from the front. Callers check them, and check that the quantity will still
 // fit in an Int.
 
-import ./pieces { Piece }
+import ./pieces { Piece, Unit, units_of }
 
 // A subtree's quantity and height are stored beside the pointer to it, so that searching and
 // rebalancing never load a node that's off their path.
@@ -13,7 +13,11 @@ pub type Tree { pub readonly quantity: Int, height: Int, root: Box<Node>? }
 
 type Node { left: Tree, piece: Piece, right: Tree }
 
-pub fn Tree.new() -> Tree { Tree { quantity: 0, height: 0, root: none } }
+pub fn Tree.new() -> Tree {
+  claim result.is_valid() and result.quantity == 0 and result.height == 0 and result.units() == []
+
+  Tree { quantity: 0, height: 0, root: none }
+}
 
 // The position at which this node's own piece starts, within its subtree.
 fn Node.start(self) -> Int { @left.quantity }
@@ -26,6 +30,9 @@ fn Node.lean(self) -> Int { @right.height - @left.height }
 
 // Returns the pieces that make up the `amount` units at `at`.
 pub fn Tree.read(self, at: Int, amount: Int) -> List<Piece> {
+  proved require @is_valid(), 0 <= at <= at + amount <= @quantity
+  claim units_of(result) == @units()[at..at + amount]
+
   var out = List<Piece>()
   @collect(at, at + amount, edit out)
   out
@@ -33,6 +40,9 @@ pub fn Tree.read(self, at: Int, amount: Int) -> List<Piece> {
 
 // Adds the pieces at `from..to` to `out`, trimmed to that range. It may reach past either end.
 fn Tree.collect(self, from: Int, to: Int, edit out: List<Piece>) {
+  proved require @is_valid(), from <= to, from <= @quantity, to >= 0
+  claim units_of(out) == units_of(old out) + @units()[max(from, 0)..min(to, @quantity)]
+
   node = @root else return
   start = node.start()
   end = node.end()
@@ -47,6 +57,10 @@ fn Tree.collect(self, from: Int, to: Int, edit out: List<Piece>) {
 
 // Inserts a piece so that it starts at `at`. If that's inside another piece, it cuts that in two.
 pub fn Tree.insert(edit self, at: Int, take piece: Piece) {
+  proved require @is_valid(), 0 <= at <= @quantity
+  claim @is_valid() and @quantity == old @quantity + (old piece).quantity()
+  claim @units() == (old self).units()[..at] + (old piece).units() + (old self).units()[at..]
+
   end = at + piece.quantity()
   @insert_piece(at, piece)
   @rejoin(at)
@@ -55,6 +69,11 @@ pub fn Tree.insert(edit self, at: Int, take piece: Piece) {
 
 // Removes the `amount` units at `at`, and returns their pieces.
 pub fn Tree.remove(edit self, at: Int, amount: Int) -> List<Piece> {
+  proved require @is_valid(), 0 <= at <= at + amount <= @quantity
+  claim @is_valid() and @quantity == old @quantity - amount
+  claim units_of(result) == (old self).units()[at..at + amount]
+  claim @units() == (old self).units()[..at] + (old self).units()[at + amount..]
+
   removed = @remove_pieces(at, amount)
   @rejoin(at)
   removed
@@ -62,6 +81,9 @@ pub fn Tree.remove(edit self, at: Int, amount: Int) -> List<Piece> {
 
 // If two pieces meet at `at`, and were adjacent in the same lot, makes them one.
 fn Tree.rejoin(edit self, at: Int) {
+  proved require @is_valid(), 0 <= at <= @quantity
+  claim @is_valid() and @quantity == old @quantity and @units() == (old self).units()
+
   if at == 0 or at == @quantity { return }
   (before, after) = @neighbors(at) else return
   joined = before.join(after) else return
@@ -72,6 +94,12 @@ fn Tree.rejoin(edit self, at: Int) {
 
 // Returns the two pieces that meet at `at`, if any do.
 fn Tree.neighbors(self, at: Int) -> (Piece, Piece)? {
+  proved require @is_valid()
+  claim if result is some((before, after)) {
+    before.quantity() <= at <= @quantity - after.quantity()
+      and @units()[at - before.quantity()..at + after.quantity()] == before.units() + after.units()
+  }
+
   node = try @root
   if at < node.start() { return node.left.neighbors(at) }
   if at == node.start() { return (try node.left.last(), node.piece) }
@@ -81,17 +109,34 @@ fn Tree.neighbors(self, at: Int) -> (Piece, Piece)? {
 }
 
 fn Tree.first(self) -> Piece? {
+  proved require @is_valid()
+  claim (result is none) == (@root is none)
+  claim if result is some(piece) {
+    piece.quantity() <= @quantity and @units()[..piece.quantity()] == piece.units()
+  }
+
   node = try @root
   node.left.first() else node.piece
 }
 
 fn Tree.last(self) -> Piece? {
+  proved require @is_valid()
+  claim (result is none) == (@root is none)
+  claim if result is some(piece) {
+    piece.quantity() <= @quantity and @units()[@quantity - piece.quantity()..] == piece.units()
+  }
+
   node = try @root
   node.right.last() else node.piece
 }
 
 // Like `insert`, but doesn't rejoin the piece with its neighbors.
 fn Tree.insert_piece(edit self, at: Int, take piece: Piece) {
+  proved require @is_valid(), 0 <= at <= @quantity
+  claim @is_valid() and @quantity == old @quantity + (old piece).quantity()
+  claim @units() == (old self).units()[..at] + (old piece).units() + (old self).units()[at..]
+  claim old @height <= @height <= old @height + 1
+
   edit node = @root else {
     self = tree_of(Box.of(Node { left: Tree(), piece, right: Tree() }))
     return
@@ -115,8 +160,18 @@ fn Tree.insert_piece(edit self, at: Int, take piece: Piece) {
 
 // Like `remove`, but doesn't rejoin the pieces that it brings together.
 fn Tree.remove_pieces(edit self, at: Int, amount: Int) -> List<Piece> {
+  proved require @is_valid(), 0 <= at <= at + amount <= @quantity
+  claim @is_valid() and @quantity == old @quantity - amount
+  claim units_of(result) == (old self).units()[at..at + amount]
+  claim @units() == (old self).units()[..at] + (old self).units()[at + amount..]
+
   var out = List<Piece>(), remaining = amount
   while remaining > 0 {
+    invariant 0 <= remaining <= amount
+    invariant @is_valid() and @quantity == old @quantity - (amount - remaining)
+    invariant units_of(out) == (old self).units()[at..at + amount - remaining]
+    invariant @units() == (old self).units()[..at] + (old self).units()[at + amount - remaining..]
+
     piece = @remove_piece(at, remaining)
     remaining -= piece.quantity()
     out.push(piece)
@@ -127,6 +182,13 @@ fn Tree.remove_pieces(edit self, at: Int, amount: Int) -> List<Piece> {
 
 // Removes the units from `at` to the end of the piece that it's in, but no more than `most`.
 fn Tree.remove_piece(edit self, at: Int, most: Int) -> Piece {
+  proved require @is_valid(), 0 <= at < @quantity, most >= 1
+  claim result.quantity() <= min(most, old @quantity - at)
+  claim @is_valid() and @quantity == old @quantity - result.quantity()
+  claim result.units() == (old self).units()[at..at + result.quantity()]
+  claim @units() == (old self).units()[..at] + (old self).units()[at + result.quantity()..]
+  claim old @height - 1 <= @height <= old @height + 1
+
   edit node = @root else panic("the position is inside the tree")
   start = node.start()
   end = node.end()
@@ -152,6 +214,15 @@ fn Tree.remove_piece(edit self, at: Int, most: Int) -> Piece {
 
 // Removes the `amount` units at `from` in this node's piece, which has to have some left over.
 fn Node.cut_out(edit self, from: Int, amount: Int) -> Piece {
+  proved require @right.is_valid(),
+    0 <= from < from + amount <= @piece.quantity(),
+    amount < @piece.quantity()
+  claim result.units() == (old @piece).units()[from..from + amount]
+  claim @piece.units() + @right.units()
+    == (old @piece).units()[..from] + (old @piece).units()[from + amount..] + (old @right).units()
+  claim identical(@left, old @left) and @right.is_valid()
+  claim old @right.height <= @right.height <= old @right.height + 1
+
   to = from + amount
   size = @piece.quantity()
   removed = @piece.slice(from, to)
@@ -168,6 +239,16 @@ fn Node.cut_out(edit self, from: Int, amount: Int) -> Piece {
 // Restores the balance, the quantity and the height after a change just below the root. The heights
 // of the root's subtrees may differ by up to 2.
 fn Tree.rebalance(edit self) {
+  proved require @root is some(node)
+    and node.left.is_valid()
+    and node.right.is_valid()
+    and -2 <= node.lean() <= 2
+  claim @is_valid() and @units() == (old self).units()
+  claim if (old self).root is some(node) {
+    taller = max(node.left.height, node.right.height)
+    taller <= @height <= taller + 1 and if -1 <= node.lean() <= 1 { @height == taller + 1 }
+  }
+
   edit node = @root else return
   if node.lean() < -1 {
     if node.left.root is some(child) and child.lean() > 0 { node.left.rotate_left() }
@@ -206,4 +287,23 @@ fn tree_of(take node: Box<Node>) -> Tree {
     height: max(node.left.height, node.right.height) + 1,
     root: node,
   }
+}
+
+// The rest is only for the claims, and isn't compiled.
+
+pub spec fn Tree.units(self) -> [Unit] {
+  node = @root else return []
+  node.left.units() + node.piece.units() + node.right.units()
+}
+
+// Every subtree is balanced, and has the right quantity and height.
+pub spec fn Tree.is_valid(self) -> Bool {
+  claim if result { @quantity == @units().size and @height >= 0 }
+
+  node = @root else return @quantity == 0 and @height == 0
+  node.left.is_valid()
+    and node.right.is_valid()
+    and -1 <= node.right.height - node.left.height <= 1
+    and @height == max(node.left.height, node.right.height) + 1
+    and @quantity == node.left.quantity + node.piece.end - node.piece.start + node.right.quantity
 }
