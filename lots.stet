@@ -40,43 +40,89 @@ pub type Capacity = Int where it >= 0
 pub type Queue { pub readonly capacity: Capacity, contents: Tree }
   claim @contents.is_valid()
   claim @contents.quantity <= @capacity
+  claim every method { @capacity == old @capacity }
+
+// The claims describe a queue by the units that it holds, from front to back.
+pub spec fn Queue.units(self) -> [Unit] { @contents.units() }
 
 // Makes an empty queue. By default it holds as many units as an Int can count.
 pub fn Queue.new(capacity: Capacity = Int.max_value()) -> Queue {
+  claim result.capacity == capacity and result.units() == []
+
   Queue { capacity, contents: Tree() }
 }
 
 // Returns the number of units that the queue holds.
-pub fn Queue.quantity(self) -> Int { @contents.quantity }
+pub fn Queue.quantity(self) -> Int {
+  claim result == @units().size
+
+  @contents.quantity
+}
 
 // Returns the number of units that can be added without displacing any.
-pub fn Queue.room(self) -> Int { @capacity - @quantity() }
+pub fn Queue.room(self) -> Int {
+  claim result == @capacity - @units().size and result >= 0
+
+  @capacity - @quantity()
+}
 
 // Returns all the pieces, from front to back.
-pub fn Queue.pieces(self) -> List<Piece> { @contents.read(0, @quantity()) }
+pub fn Queue.pieces(self) -> List<Piece> {
+  claim units_of(result) == @units()
+
+  @contents.read(0, @quantity())
+}
 
 // Returns the sum of all the pieces' shares of a total. It visits every piece.
-pub fn Queue.total(self, name: Str) -> i128 { sum_shares(@pieces(), name) }
+pub fn Queue.total(self, name: Str) -> i128 {
+  claim result == worth(@units(), name)
+
+  sum_shares(@pieces(), name)
+}
 
 // Returns the pieces that make up the `amount` units at position `at`, and leaves them in place.
 pub fn Queue.peek(self, at: Int, amount: Int) -> List<Piece> fails OutOfRange {
+  claim succeeds == (0 <= at <= at + amount <= @quantity())
+  claim if succeeds { units_of(result) == @units()[at..at + amount] }
+
   @check_range(at, amount)
   @contents.read(at, amount)
 }
 
 // Adds a piece so that it starts at position `at`, which may be inside another piece.
 pub fn Queue.insert(edit self, at: Int, take piece: Piece) fails OutOfRange | NoRoom {
+  spec before = (old self).units()
+  spec added = (old piece).units()
+
+  claim succeeds == (0 <= at <= before.size and before.size + added.size <= @capacity)
+  claim if succeeds { @units() == before[..at] + added + before[at..] }
+  claim if fails { identical(self, old self) }
+
   @check_range(at, 0)
   @check_room(piece)
   @contents.insert(at, piece)
 }
 
 pub fn Queue.push_front(edit self, take piece: Piece) fails NoRoom {
+  spec before = (old self).units()
+  spec added = (old piece).units()
+
+  claim succeeds == (before.size + added.size <= @capacity)
+  claim if succeeds { @units() == added + before }
+  claim if fails { identical(self, old self) }
+
   @check_room(piece)
   @contents.insert(0, piece)
 }
 
 pub fn Queue.push_back(edit self, take piece: Piece) fails NoRoom {
+  spec before = (old self).units()
+  spec added = (old piece).units()
+
+  claim succeeds == (before.size + added.size <= @capacity)
+  claim if succeeds { @units() == before + added }
+  claim if fails { identical(self, old self) }
+
   @check_room(piece)
   @contents.insert(@quantity(), piece)
 }
@@ -84,6 +130,11 @@ pub fn Queue.push_back(edit self, take piece: Piece) fails NoRoom {
 // Adds a piece at the back, and returns whatever that forces out of the front. If the piece is
 // larger than the capacity, its own first units pass straight through.
 pub fn Queue.push_back_displacing(edit self, take piece: Piece) -> List<Piece> {
+  spec all = (old self).units() + (old piece).units()
+
+  claim units_of(result) + @units() == all
+  claim @quantity() == min(all.size, @capacity)
+
   size = piece.quantity()
   staying = min(size, @capacity)
   var displaced = @contents.remove(0, max(staying - @room(), 0))
@@ -98,13 +149,21 @@ pub fn Queue.push_back_displacing(edit self, take piece: Piece) -> List<Piece> {
 // Adds a piece at the front, and returns whatever that forces out of the back. If the piece is
 // larger than the capacity, its own last units pass straight through.
 pub fn Queue.push_front_displacing(edit self, take piece: Piece) -> List<Piece> {
+  spec all = (old piece).units() + (old self).units()
+
+  claim @units() + units_of(result) == all
+  claim @quantity() == min(all.size, @capacity)
+
   size = piece.quantity()
   staying = min(size, @capacity)
   var displaced = List<Piece>()
   if staying < size { displaced.push(piece.slice(staying, size)) }
 
   excess = max(staying - @room(), 0)
-  for next in take @contents.remove(@quantity() - excess, excess) {
+  forced_out = @contents.remove(@quantity() - excess, excess)
+  for at, next in forced_out {
+    invariant units_of(displaced) == piece.units()[staying..] + units_of(forced_out[..at])
+
     add_joining(edit displaced, next)
   }
 
@@ -114,6 +173,8 @@ pub fn Queue.push_front_displacing(edit self, take piece: Piece) -> List<Piece> 
 
 // Adds a piece to the end of a list, as part of the last one if it continues that.
 fn add_joining(edit list: List<Piece>, take piece: Piece) {
+  claim units_of(list) == units_of(old list) + (old piece).units()
+
   if edit list.last() is some(last) and last.join(piece) is some(joined) {
     last = joined
   } else {
@@ -124,13 +185,40 @@ fn add_joining(edit list: List<Piece>, take piece: Piece) {
 // Removes the `amount` units at position `at`, and returns their pieces. What was behind them moves
 // up to close the gap.
 pub fn Queue.draw(edit self, at: Int, amount: Int) -> List<Piece> fails OutOfRange {
+  spec before = (old self).units()
+
+  claim succeeds == (0 <= at <= at + amount <= before.size)
+  claim if succeeds { units_of(result) == before[at..at + amount] }
+  claim if succeeds { @units() == before[..at] + before[at + amount..] }
+  claim if fails { identical(self, old self) }
+
   @check_range(at, amount)
   @contents.remove(at, amount)
 }
 
-pub fn Queue.draw_front(edit self, amount: Int) -> List<Piece> fails OutOfRange { @draw(0, amount) }
+pub fn Queue.draw_front(edit self, amount: Int) -> List<Piece> fails OutOfRange {
+  spec before = (old self).units()
+
+  claim succeeds == (0 <= amount <= before.size)
+  claim if succeeds {
+    units_of(result).size == amount and units_of(result) + @units() == before
+  }
+
+  claim if fails { identical(self, old self) }
+
+  @draw(0, amount)
+}
 
 pub fn Queue.draw_back(edit self, amount: Int) -> List<Piece> fails OutOfRange {
+  spec before = (old self).units()
+
+  claim succeeds == (0 <= amount <= before.size)
+  claim if succeeds {
+    units_of(result).size == amount and @units() + units_of(result) == before
+  }
+
+  claim if fails { identical(self, old self) }
+
   @check_range(0, amount)
   @draw(@quantity() - amount, amount)
 }

@@ -1,7 +1,7 @@
 // Laws about several calls. This file is only here for its proofs, and users can't import it.
 
-import ./lots { sum_shares }
-import ./pieces { Lot, Piece, units_of, worth }
+import ./lots { Queue, sum_shares }
+import ./pieces { Lot, Piece, Unit, units_of, worth }
 
 // Two lists that hold the same units carry the same totals, however they're cut up and shuffled.
 pub proof fn cuts_never_change_a_total(one: [Piece], other: [Piece], name: Str) {
@@ -18,4 +18,74 @@ pub proof fn pieces_add_up_to_their_lot(lot: Lot, list: [Piece], name: Str) {
 
   prove lot.whole().share(name) == lot.total(name)
   prove worth(units_of(list), name) == worth(lot.whole().units(), name)
+}
+
+// What a draw hands over is exactly what the queue's total falls by.
+pub fn draw_conserves(edit queue: Queue, at: Int, amount: Int, name: Str) -> Bool {
+  claim result
+
+  before = queue.total(name)
+  drawn = queue.draw(at, amount) catch _ { return queue.total(name) == before }
+  queue.total(name) + sum_shares(drawn, name) == before
+}
+
+// An insert raises the queue's total by exactly the piece's share.
+pub fn insert_conserves(edit queue: Queue, at: Int, piece: Piece, name: Str) -> Bool {
+  claim result
+
+  spec units = queue.units()
+  before = queue.total(name)
+  queue.insert(at, piece) catch _ { return queue.total(name) == before }
+  proof worth_adds_up(units[..at], units[at..], name)
+  proof worth_adds_up(units[..at], piece.units(), name)
+  proof worth_adds_up(units[..at] + piece.units(), units[at..], name)
+  queue.total(name) == before + piece.share(name)
+}
+
+// All that a displacing push at the back brings in either stays or is handed back.
+pub fn back_push_conserves(edit queue: Queue, piece: Piece, name: Str) -> Bool {
+  claim result
+
+  proof worth_adds_up(queue.units(), piece.units(), name)
+  before = queue.total(name)
+  displaced = queue.push_back_displacing(piece)
+  proof worth_adds_up(units_of(displaced), queue.units(), name)
+  queue.total(name) + sum_shares(displaced, name) == before + piece.share(name)
+}
+
+// All that a displacing push at the front brings in either stays or is handed back.
+pub fn front_push_conserves(edit queue: Queue, piece: Piece, name: Str) -> Bool {
+  claim result
+
+  proof worth_adds_up(piece.units(), queue.units(), name)
+  before = queue.total(name)
+  displaced = queue.push_front_displacing(piece)
+  proof worth_adds_up(queue.units(), units_of(displaced), name)
+  queue.total(name) + sum_shares(displaced, name) == before + piece.share(name)
+}
+
+// Any number of small draws cost exactly what one draw of the same stretch would.
+pub fn small_draws_never_drift(edit queue: Queue, at: Int, amounts: [Size], name: Str) -> i128 {
+  claim if succeeds and amounts.size > 0 {
+    result == worth((old queue).units()[at..at + amounts.sum()], name)
+  }
+
+  var paid = i128(0)
+  for done, amount in amounts {
+    spec drawn = amounts[..done].sum()
+
+    invariant done == 0
+      or (0 <= at <= at + drawn <= (old queue).quantity()
+        and paid == worth((old queue).units()[at..at + drawn], name)
+        and queue.units() == (old queue).units()[..at] + (old queue).units()[at + drawn..])
+    invariant if done == 0 { paid == 0 and identical(queue, old queue) }
+
+    paid += sum_shares(queue.draw(at, amount), name)
+  }
+
+  paid
+}
+
+proof fn worth_adds_up(first: [Unit], second: [Unit], name: Str) {
+  claim worth(first + second, name) == worth(first, name) + worth(second, name)
 }
