@@ -6,6 +6,8 @@
 
 pub module
 
+must only panic explicitly
+
 import ./pieces { units_of, worth }
 import ./tree { Tree }
 

@@ -23,10 +23,18 @@ pub fn Tree.new() -> Tree {
 fn Node.start(self) -> Int { @left.quantity }
 
 // The position at which this node's own piece ends, within its subtree.
-fn Node.end(self) -> Int { @left.quantity + @piece.quantity() }
+fn Node.end(self) -> Int {
+  proved require @is_measurable()
+
+  @left.quantity + @piece.quantity()
+}
 
 // How much taller the right subtree is than the left.
-fn Node.lean(self) -> Int { @right.height - @left.height }
+fn Node.lean(self) -> Int {
+  proved require @is_measurable()
+
+  @right.height - @left.height
+}
 
 // Returns the pieces that make up the `amount` units at `at`.
 pub fn Tree.read(self, at: Int, amount: Int) -> List<Piece> {
@@ -40,7 +48,7 @@ pub fn Tree.read(self, at: Int, amount: Int) -> List<Piece> {
 
 // Adds the pieces at `from..to` to `out`, trimmed to that range. It may reach past either end.
 fn Tree.collect(self, from: Int, to: Int, edit out: List<Piece>) {
-  proved require @is_valid(), from <= to, from <= @quantity, to >= 0
+  proved require @is_valid(), @quantity - Int.max_value() <= from <= min(to, @quantity), to >= 0
   claim units_of(out) == units_of(old out) + @units()[max(from, 0)..min(to, @quantity)]
 
   node = @root else return
@@ -57,7 +65,7 @@ fn Tree.collect(self, from: Int, to: Int, edit out: List<Piece>) {
 
 // Inserts a piece so that it starts at `at`. If that's inside another piece, it cuts that in two.
 pub fn Tree.insert(edit self, at: Int, take piece: Piece) {
-  proved require @is_valid(), 0 <= at <= @quantity
+  proved require @is_valid(), 0 <= at <= @quantity, @quantity + piece.quantity() <= Int.max_value()
   claim @is_valid() and @quantity == old @quantity + (old piece).quantity()
   claim @units() == (old self).units()[..at] + (old piece).units() + (old self).units()[at..]
 
@@ -132,7 +140,7 @@ fn Tree.last(self) -> Piece? {
 
 // Like `insert`, but doesn't rejoin the piece with its neighbors.
 fn Tree.insert_piece(edit self, at: Int, take piece: Piece) {
-  proved require @is_valid(), 0 <= at <= @quantity
+  proved require @is_valid(), 0 <= at <= @quantity, @quantity + piece.quantity() <= Int.max_value()
   claim @is_valid() and @quantity == old @quantity + (old piece).quantity()
   claim @units() == (old self).units()[..at] + (old piece).units() + (old self).units()[at..]
   claim old @height <= @height <= old @height + 1
@@ -189,7 +197,7 @@ fn Tree.remove_piece(edit self, at: Int, most: Int) -> Piece {
   claim @units() == (old self).units()[..at] + (old self).units()[at + result.quantity()..]
   claim old @height - 1 <= @height <= old @height + 1
 
-  edit node = @root else panic("the position is inside the tree")
+  edit node = @root else never
   start = node.start()
   end = node.end()
   removed = if at < start {
@@ -214,9 +222,8 @@ fn Tree.remove_piece(edit self, at: Int, most: Int) -> Piece {
 
 // Removes the `amount` units at `from` in this node's piece, which has to have some left over.
 fn Node.cut_out(edit self, from: Int, amount: Int) -> Piece {
-  proved require @right.is_valid(),
-    0 <= from < from + amount <= @piece.quantity(),
-    amount < @piece.quantity()
+  proved require @is_measurable(), @right.is_balanced()
+  proved require 0 <= from < from + amount <= @piece.quantity(), amount < @piece.quantity()
   claim result.units() == (old @piece).units()[from..from + amount]
   claim @piece.units() + @right.units()
     == (old @piece).units()[..from] + (old @piece).units()[from + amount..] + (old @right).units()
@@ -240,8 +247,9 @@ fn Node.cut_out(edit self, from: Int, amount: Int) -> Piece {
 // of the root's subtrees may differ by up to 2.
 fn Tree.rebalance(edit self) {
   proved require @root is some(node)
-    and node.left.is_valid()
-    and node.right.is_valid()
+    and node.is_measurable()
+    and node.left.is_balanced()
+    and node.right.is_balanced()
     and -2 <= node.lean() <= 2
   claim @is_valid() and @units() == (old self).units()
   claim if (old self).root is some(node) {
@@ -263,6 +271,8 @@ fn Tree.rebalance(edit self) {
 
 // Lifts the root's right child above it.
 fn Tree.rotate_left(edit self) {
+  proved require @root is some(node) and node.is_measurable() and node.right.root is not none
+
   var parent = @take_root(), child = parent.right.take_root()
   swap(edit parent.right, edit child.left)
   child.left = tree_of(parent)
@@ -271,6 +281,8 @@ fn Tree.rotate_left(edit self) {
 
 // Lifts the root's left child above it.
 fn Tree.rotate_right(edit self) {
+  proved require @root is some(node) and node.is_measurable() and node.left.root is not none
+
   var parent = @take_root(), child = parent.left.take_root()
   swap(edit parent.left, edit child.right)
   child.right = tree_of(parent)
@@ -278,10 +290,14 @@ fn Tree.rotate_right(edit self) {
 }
 
 fn Tree.take_root(edit self) -> Box<Node> {
-  replace(edit self, Tree()).root else panic("only a tree that has a root is rebalanced")
+  proved require @root is not none
+
+  replace(edit self, Tree()).root else never
 }
 
 fn tree_of(take node: Box<Node>) -> Tree {
+  proved require node.is_measurable()
+
   Tree {
     quantity: node.end() + node.right.quantity,
     height: max(node.left.height, node.right.height) + 1,
@@ -296,14 +312,29 @@ pub spec fn Tree.units(self) -> [Unit] {
   node.left.units() + node.piece.units() + node.right.units()
 }
 
-// Every subtree is balanced, and has the right quantity and height.
-pub spec fn Tree.is_valid(self) -> Bool {
-  claim if result { @quantity == @units().size and @height >= 0 }
+pub spec fn Tree.is_valid(self) -> Bool { @is_measured() and @is_balanced() }
+
+// Every subtree has the right quantity and height.
+spec fn Tree.is_measured(self) -> Bool {
+  claim if result { @quantity == @units().size and 0 <= @height <= @quantity }
 
   node = @root else return @quantity == 0 and @height == 0
-  node.left.is_valid()
-    and node.right.is_valid()
-    and -1 <= node.right.height - node.left.height <= 1
+  node.left.is_measured()
+    and node.right.is_measured()
     and @height == max(node.left.height, node.right.height) + 1
-    and @quantity == node.left.quantity + node.piece.end - node.piece.start + node.right.quantity
+    and @quantity == node.size()
 }
+
+spec fn Tree.is_balanced(self) -> Bool {
+  node = @root else return true
+  node.left.is_balanced()
+    and node.right.is_balanced()
+    and -1 <= node.right.height - node.left.height <= 1
+}
+
+// The node's quantity and height can be worked out from its subtrees', without overflow.
+spec fn Node.is_measurable(self) -> Bool {
+  @left.is_measured() and @right.is_measured() and @size() <= Int.max_value()
+}
+
+spec fn Node.size(self) -> Int { @left.quantity + @piece.end - @piece.start + @right.quantity }
