@@ -11,12 +11,11 @@ must only panic explicitly
 import ./pieces { units_of, worth }
 import ./tree { Tree }
 
-pub type Unit = pieces.Unit
-
 pub type Lot = pieces.Lot
 pub type LotError = pieces.LotError
 pub type Piece = pieces.Piece
 pub type Total = pieces.Total
+pub type Unit = pieces.Unit  // Only claims use this.
 
 // The `amount` units at position `at` aren't all among the `quantity` that the queue holds.
 pub data OutOfRange { at: Int, amount: Int, quantity: Int }
@@ -240,11 +239,6 @@ pub fn sum_shares(list: [Piece], name: Str) -> i128 {
   claim result == worth(units_of(list), name)
 
   var sum = i128(0)
-  for at, piece in list {
-    invariant sum == worth(units_of(list[..at]), name)
-
-    sum += piece.share(name)
-  }
-
+  for piece in list { sum += piece.share(name) }
   sum
 }

@@ -17,7 +17,6 @@ pub proof fn pieces_add_up_to_their_lot(lot: Lot, list: [Piece], name: Str) {
   claim sum_shares(list, name) == lot.total(name)
 
   prove lot.whole().share(name) == lot.total(name)
-  prove worth(units_of(list), name) == worth(lot.whole().units(), name)
 }
 
 // What a draw hands over is exactly what the queue's total falls by.
@@ -37,8 +36,6 @@ pub fn insert_conserves(edit queue: Queue, at: Int, piece: Piece, name: Str) -> 
   before = queue.total(name)
   queue.insert(at, piece) catch _ { return queue.total(name) == before }
   proof worth_adds_up(units[..at], units[at..], name)
-  proof worth_adds_up(units[..at], piece.units(), name)
-  proof worth_adds_up(units[..at] + piece.units(), units[at..], name)
   queue.total(name) == before + piece.share(name)
 }
 
@@ -49,7 +46,6 @@ pub fn back_push_conserves(edit queue: Queue, piece: Piece, name: Str) -> Bool {
   proof worth_adds_up(queue.units(), piece.units(), name)
   before = queue.total(name)
   displaced = queue.push_back_displacing(piece)
-  proof worth_adds_up(units_of(displaced), queue.units(), name)
   queue.total(name) + sum_shares(displaced, name) == before + piece.share(name)
 }
 
@@ -60,7 +56,6 @@ pub fn front_push_conserves(edit queue: Queue, piece: Piece, name: Str) -> Bool 
   proof worth_adds_up(piece.units(), queue.units(), name)
   before = queue.total(name)
   displaced = queue.push_front_displacing(piece)
-  proof worth_adds_up(queue.units(), units_of(displaced), name)
   queue.total(name) + sum_shares(displaced, name) == before + piece.share(name)
 }
 

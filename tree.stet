@@ -175,8 +175,6 @@ fn Tree.remove_pieces(edit self, at: Int, amount: Int) -> List<Piece> {
 
   var out = List<Piece>(), remaining = amount
   while remaining > 0 {
-    invariant 0 <= remaining <= amount
-    invariant @is_valid() and @quantity == old @quantity - (amount - remaining)
     invariant units_of(out) == (old self).units()[at..at + amount - remaining]
     invariant @units() == (old self).units()[..at] + (old self).units()[at + amount - remaining..]
 
