@@ -165,3 +165,10 @@ test "the largest piece displaces the largest contents" {
   expect queue.push_back_displacing(lot(2, "b", most)) == [lot(1, "a", most)]
   expect queue.push_front_displacing(lot(3, "c", most)) == [lot(2, "b", most)]
 }
+
+expect "{OutOfRange { at: 10, amount: 3, quantity: 12 }}"
+  == "position 10 and amount 3 are out of range for a queue that holds 12"
+
+expect "{NoRoom { amount: 9, room: 8 }}" == "a piece of 9 doesn't fit in the room that's left, 8"
+expect "{LotError.no_quantity(0)}" == "a lot's quantity must be at least 1, and not 0"
+expect "{LotError.repeated_total("cost")}" == "a lot can't have two totals named cost"
