@@ -11,3 +11,11 @@
 4. Neighbors become one piece if they were adjacent in the same lot, and never otherwise.
 5. A container never holds more than its capacity, and I'm handed all that a push displaces.
 6. A call that's refused changes nothing.
+
+## Other rules
+- A piece is a plain value. Nothing stops a caller from pushing the same one twice, and its units and shares then count twice.
+- Two lots with the same totals in a different order aren't the same lot.
+- A label or a total's name is any text, even an empty one, and is compared exactly.
+- A draw or a peek of 0 returns no pieces, and cuts nothing.
+- A queue with a capacity of 0 passes every displacing push straight through.
+- When `draw_front` or `draw_back` is refused, its `OutOfRange` has `at: 0`.
