@@ -10,6 +10,10 @@ pub type Lot {
   pub readonly quantity: Int,
   pub readonly totals: List<Total>,
 } where quantity >= 1
+  // No two totals have the same name, so none can hide behind another.
+  claim every i in 0..@totals.size {
+    every j in 0..i { @totals[i].name != @totals[j].name }
+  }
 
 pub Lot is Equal
 
@@ -32,8 +36,19 @@ pub fn Lot.new(id: Int, label: Str, quantity: Int, totals: [(Str, Int)] = []) ->
     result.id == id and result.label == label and result.quantity == quantity
   }
 
+  // It lists just the totals that it was given, once each and in their order.
+  claim if succeeds {
+    result.totals.size == totals.size and every i, total in result.totals {
+      total.name == totals[i].0 and total.amount == totals[i].1
+    }
+  }
+
   claim if succeeds {
     every (name, amount) in totals { result.total(name) == amount }
+  }
+
+  claim every name: Text {
+    if succeeds and every (given, _) in totals { given != name } { result.total(name) == 0 }
   }
 
   // An empty lot would have no unit to carry its totals, so they'd be lost.
@@ -55,6 +70,12 @@ pub fn Lot.new(id: Int, label: Str, quantity: Int, totals: [(Str, Int)] = []) ->
 
 // Returns the total with this name. A lot that wasn't given one carries 0 of it.
 pub fn Lot.total(self, name: Str) -> Int {
+  claim every total in @totals {
+    if total.name == name { result == total.amount }
+  }
+
+  claim if every total in @totals { total.name != name } { result == 0 }
+
   @totals.first_where(total => total.name == name)?.amount else 0
 }
 

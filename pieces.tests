@@ -15,6 +15,22 @@ expect Lot(1, "oil", 0) fails :no_quantity(0)
 expect Lot(1, "oil", -4) fails :no_quantity(-4)
 expect Lot(1, "oil", 4, [("cost", 1), ("tax", 1), ("cost", 2)]) fails :repeated_total("cost")
 
+expect Lot(1, "oil", 4).totals.is_empty()
+
+test "a lot lists just the totals that it was given, in their order" {
+  lot = Lot(1, "oil", 4, [("tax", 3), ("cost", -10), ("", 0), ("Tax", 3), ("tax ", 5)])
+  expect lot.totals == [
+    Total { name: "tax", amount: 3 },
+    Total { name: "cost", amount: -10 },
+    Total { name: "", amount: 0 },
+    Total { name: "Tax", amount: 3 },
+    Total { name: "tax ", amount: 5 },
+  ]
+
+  for total in lot.totals { expect lot.total(total.name) == total.amount }
+  expect lot.total(each("TAX", "ta", " ")) == 0
+}
+
 test "each total is shared on its own, and one that's missing is 0" {
   (head, tail) = Lot(1, "oil", 4, [("cost", 10), ("tax", 3)]).whole().split(1)
   expect head.share("cost") == 2 and tail.share("cost") == 8
@@ -64,7 +80,15 @@ test "pieces of lots that differ in any way don't join" {
     Lot(1, "gas", 9, [("cost", 100)]),
     Lot(1, "oil", 10, [("cost", 100)]),
     Lot(1, "oil", 9, [("cost", 101)]),
+    Lot(1, "oil", 9, [("price", 100)]),
+    Lot(1, "oil", 9, [("cost", 100), ("tax", 0)]),
   )
 
   expect costing(100, 9).slice(0, 4).join(other.whole().slice(4, 9)) is none
+}
+
+test "lots whose totals are in different orders aren't the same lot" {
+  one = Lot(1, "oil", 9, [("cost", 100), ("tax", 7)]).whole()
+  other = Lot(1, "oil", 9, [("tax", 7), ("cost", 100)]).whole()
+  expect one.slice(0, 4).join(other.slice(4, 9)) is none
 }
