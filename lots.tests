@@ -109,6 +109,16 @@ test "drawing out what came between two pieces rejoins them" {
   expect queue.pieces() == stocked().pieces()
 }
 
+test "single units rejoin anywhere in the largest lot" {
+  most = Int.max_value()
+  whole = lot(1, "a", most)
+  var queue = Queue()
+  queue.push_back(whole)
+  at = each(0, 1, 100_001, 1 << 32, most - 2, most - 1)
+  for piece in queue.draw(at, 1) { queue.insert(at, piece) }
+  expect queue.pieces() == [whole]
+}
+
 test "a lot that's moved to another queue a unit at a time arrives whole" {
   var source = stocked(), target = Queue()
   while source.quantity() > 0 {

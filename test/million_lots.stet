@@ -1,4 +1,5 @@
-// Times each kind of call on a queue of a million lots, and checks that no cost is lost.
+// Times each kind of call on a queue of a million lots, and checks that no cost is lost, and that
+// what's put back rejoins.
 
 import lots { Lot, Piece, Queue, sum_shares }
 import random
@@ -23,16 +24,19 @@ fn main() -> u8 {
   })
 
   time("draw from the front", _ => { paid += sum_shares(queue.draw_front(7), "cost") })
+  piece_count = queue.pieces().size
   time("draw from anywhere, and put it back", _ => {
     at = rng.below(queue.quantity() - 7)
     for piece in reverse queue.draw(at, 7) { queue.insert(at, piece) }
   })
 
+  left_apart = queue.pieces().size - piece_count
+  Console.print("{left_apart} pieces didn't rejoin")
   time("draw from anywhere", _ => {
     paid += sum_shares(queue.draw(rng.below(queue.quantity() - 7), 7), "cost")
   })
 
   paid += sum_shares(queue.draw_front(queue.quantity()), "cost")
   Console.print("{paid} came out, of {2 * count * lot_cost} that went in")
-  if paid == 2 * count * lot_cost { 0 } else { 1 }
+  if paid == 2 * count * lot_cost and left_apart == 0 { 0 } else { 1 }
 }
