@@ -8,7 +8,7 @@ pub module
 
 must only panic explicitly
 
-import ./pieces { units_of, worth }
+import ./pieces { is_joined, units_of, worth }
 import ./tree { Tree }
 
 pub type Lot = pieces.Lot
@@ -40,6 +40,7 @@ pub type Capacity = Int where it >= 0
 // A sequence of pieces. A position is the number of units between it and the front.
 pub type Queue { pub readonly capacity: Capacity, contents: Tree }
   claim @contents.is_valid()
+  claim @contents.is_joined()  // Neighbors that can rejoin always have.
   claim @contents.quantity <= @capacity
   claim every method { @capacity == old @capacity }
 
@@ -70,6 +71,7 @@ pub fn Queue.room(self) -> Int {
 // Returns all the pieces, from front to back.
 pub fn Queue.pieces(self) -> List<Piece> {
   claim units_of(result) == @units()
+  claim is_joined(result)
 
   @contents.read(0, @quantity())
 }
@@ -85,6 +87,7 @@ pub fn Queue.total(self, name: Str) -> i128 {
 pub fn Queue.peek(self, at: Int, amount: Int) -> List<Piece> fails OutOfRange {
   claim succeeds == (0 <= at <= at + amount <= @quantity())
   claim if succeeds { units_of(result) == @units()[at..at + amount] }
+  claim if succeeds { is_joined(result) }
 
   @check_range(at, amount)
   @contents.read(at, amount)
@@ -134,6 +137,7 @@ pub fn Queue.push_back_displacing(edit self, take piece: Piece) -> List<Piece> {
   spec all = (old self).units() + (old piece).units()
 
   claim units_of(result) + @units() == all
+  claim is_joined(result)
   claim @quantity() == min(all.size, @capacity)
 
   size = piece.quantity()
@@ -153,6 +157,7 @@ pub fn Queue.push_front_displacing(edit self, take piece: Piece) -> List<Piece> 
   spec all = (old piece).units() + (old self).units()
 
   claim @units() + units_of(result) == all
+  claim is_joined(result)
   claim @quantity() == min(all.size, @capacity)
 
   size = piece.quantity()
@@ -164,6 +169,7 @@ pub fn Queue.push_front_displacing(edit self, take piece: Piece) -> List<Piece> 
   forced_out = @contents.remove(@quantity() - excess, excess)
   for at, next in forced_out {
     invariant units_of(displaced) == piece.units()[staying..] + units_of(forced_out[..at])
+    invariant is_joined(displaced)
 
     add_joining(edit displaced, next)
   }
@@ -175,6 +181,7 @@ pub fn Queue.push_front_displacing(edit self, take piece: Piece) -> List<Piece> 
 // Adds a piece to the end of a list, as part of the last one if it continues that.
 fn add_joining(edit list: List<Piece>, take piece: Piece) {
   claim units_of(list) == units_of(old list) + (old piece).units()
+  claim if is_joined(old list) { is_joined(list) }
 
   if edit list.last() is some(last) and last.join(piece) is some(joined) {
     last = joined
@@ -190,6 +197,7 @@ pub fn Queue.draw(edit self, at: Int, amount: Int) -> List<Piece> fails OutOfRan
 
   claim succeeds == (0 <= at <= at + amount <= before.size)
   claim if succeeds { units_of(result) == before[at..at + amount] }
+  claim if succeeds { is_joined(result) }
   claim if succeeds { @units() == before[..at] + before[at + amount..] }
   claim if fails { identical(self, old self) }
 
@@ -205,6 +213,7 @@ pub fn Queue.draw_front(edit self, amount: Int) -> List<Piece> fails OutOfRange 
     units_of(result).size == amount and units_of(result) + @units() == before
   }
 
+  claim if succeeds { is_joined(result) }
   claim if fails { identical(self, old self) }
 
   @draw(0, amount)
@@ -218,6 +227,7 @@ pub fn Queue.draw_back(edit self, amount: Int) -> List<Piece> fails OutOfRange {
     units_of(result).size == amount and @units() + units_of(result) == before
   }
 
+  claim if succeeds { is_joined(result) }
   claim if fails { identical(self, old self) }
 
   @check_range(0, amount)

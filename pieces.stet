@@ -166,6 +166,20 @@ pub spec fn Piece.units(self) -> [Unit] {
 
 pub spec fn units_of(list: [Piece]) -> [Unit] { list.flat_map(piece => piece.units()) }
 
+// Whether no piece came right after the one before it in the same lot, so that none could rejoin.
+pub spec fn is_joined(list: [Piece]) -> Bool {
+  every i in 1..list.size {
+    list[i - 1].lot != list[i].lot or list[i - 1].end != list[i].start
+  }
+}
+
+// Whether the units on the two sides of position `at` were adjacent in the same lot.
+pub spec fn continues_at(units: [Unit], at: Int) -> Bool {
+  0 < at < units.size
+    and units[at - 1].lot == units[at].lot
+    and units[at - 1].offset + 1 == units[at].offset
+}
+
 // How much of a total some units carry. Each one carries a fixed amount, wherever it goes.
 pub spec fn worth(units: [Unit], name: Str) -> Int {
   units.sum(unit => carried(unit.lot, unit.offset + 1, name) - carried(unit.lot, unit.offset, name))
@@ -178,6 +192,16 @@ spec fn has_distinct_names(totals: [(Str, Int)]) -> Bool {
 }
 
 spec fn carried(lot: Lot, offset: Int, name: Str) -> Int { lot.total(name) * offset / lot.quantity }
+
+// A list stays joined when it's given a piece whose first unit doesn't continue its last.
+pub proof fn push_keeps_joined(list: [Piece], piece: Piece) {
+  claim is_joined(list + [piece])
+    == (is_joined(list) and not continues_at(units_of(list) + piece.units(), units_of(list).size))
+
+  if list.last() is some(last) {
+    prove units_of(list) == units_of(list[..list.size - 1]) + last.units()
+  }
+}
 
 proof fn shares_telescope(lot: Lot, start: Int, end: Int, name: Str) {
   require start <= end

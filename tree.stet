@@ -5,7 +5,7 @@
 // Positions count units from the front. Callers check them, and check that the quantity will still
 // fit in an Int.
 
-import ./pieces { Piece, Unit, units_of }
+import ./pieces { Piece, Unit, continues_at, is_joined, push_keeps_joined, units_of }
 
 // A subtree's quantity and height are stored beside the pointer to it, so that searching and
 // rebalancing never load a node that's off their path.
@@ -40,6 +40,7 @@ fn Node.lean(self) -> Int {
 pub fn Tree.read(self, at: Int, amount: Int) -> List<Piece> {
   proved require @is_valid(), 0 <= at <= at + amount <= @quantity
   claim units_of(result) == @units()[at..at + amount]
+  claim if @is_joined() { is_joined(result) }
 
   var out = List<Piece>()
   @collect(at, at + amount, edit out)
@@ -50,15 +51,24 @@ pub fn Tree.read(self, at: Int, amount: Int) -> List<Piece> {
 fn Tree.collect(self, from: Int, to: Int, edit out: List<Piece>) {
   proved require @is_valid(), @quantity - Int.max_value() <= from <= min(to, @quantity), to >= 0
   claim units_of(out) == units_of(old out) + @units()[max(from, 0)..min(to, @quantity)]
+  claim if @is_joined()
+      and is_joined(old out)
+      and not continues_at(units_of(out), units_of(old out).size) {
+    is_joined(out)
+  }
 
   node = @root else return
   start = node.start()
   end = node.end()
+  proof subtrees_are_joined(self)
   if from < start { node.left.collect(from, to, edit out) }
 
   first = max(from, start)
   last = min(to, end)
-  if first < last { out.push(node.piece.slice(first - start, last - start)) }
+  if first < last {
+    proof push_keeps_joined(out, node.piece.slice(first - start, last - start))
+    out.push(node.piece.slice(first - start, last - start))
+  }
 
   if to > end { node.right.collect(from - end, to - end, edit out) }
 }
@@ -68,6 +78,7 @@ pub fn Tree.insert(edit self, at: Int, take piece: Piece) {
   proved require @is_valid(), 0 <= at <= @quantity, @quantity + piece.quantity() <= Int.max_value()
   claim @is_valid() and @quantity == old @quantity + (old piece).quantity()
   claim @units() == (old self).units()[..at] + (old piece).units() + (old self).units()[at..]
+  claim if (old self).is_joined() { @is_joined() }
 
   end = at + piece.quantity()
   @insert_piece(at, piece)
@@ -81,6 +92,7 @@ pub fn Tree.remove(edit self, at: Int, amount: Int) -> List<Piece> {
   claim @is_valid() and @quantity == old @quantity - amount
   claim units_of(result) == (old self).units()[at..at + amount]
   claim @units() == (old self).units()[..at] + (old self).units()[at + amount..]
+  claim if (old self).is_joined() { @is_joined() and is_joined(result) }
 
   removed = @remove_pieces(at, amount)
   @rejoin(at)
@@ -91,6 +103,10 @@ pub fn Tree.remove(edit self, at: Int, amount: Int) -> List<Piece> {
 fn Tree.rejoin(edit self, at: Int) {
   proved require @is_valid(), 0 <= at <= @quantity
   claim @is_valid() and @quantity == old @quantity and @units() == (old self).units()
+  claim not (@is_cut(at) and continues_at(@units(), at))
+  claim every cut in 0..=@quantity {
+    if @is_cut(cut) { (old self).is_cut(cut) }
+  }
 
   if at == 0 or at == @quantity { return }
   (before, after) = @neighbors(at) else return
@@ -108,6 +124,11 @@ fn Tree.neighbors(self, at: Int) -> (Piece, Piece)? {
       and @units()[at - before.quantity()..at + after.quantity()] == before.units() + after.units()
   }
 
+  claim (result is not none) == (0 < at < @quantity and @is_cut(at))
+  claim if result is some((before, after)) {
+    @is_cut(at - before.quantity()) and @is_cut(at + after.quantity())
+  }
+
   node = try @root
   if at < node.start() { return node.left.neighbors(at) }
   if at == node.start() { return (try node.left.last(), node.piece) }
@@ -120,7 +141,9 @@ fn Tree.first(self) -> Piece? {
   proved require @is_valid()
   claim (result is none) == (@root is none)
   claim if result is some(piece) {
-    piece.quantity() <= @quantity and @units()[..piece.quantity()] == piece.units()
+    piece.quantity() <= @quantity
+      and @units()[..piece.quantity()] == piece.units()
+      and @is_cut(piece.quantity())
   }
 
   node = try @root
@@ -131,7 +154,9 @@ fn Tree.last(self) -> Piece? {
   proved require @is_valid()
   claim (result is none) == (@root is none)
   claim if result is some(piece) {
-    piece.quantity() <= @quantity and @units()[@quantity - piece.quantity()..] == piece.units()
+    piece.quantity() <= @quantity
+      and @units()[@quantity - piece.quantity()..] == piece.units()
+      and @is_cut(@quantity - piece.quantity())
   }
 
   node = try @root
@@ -144,6 +169,14 @@ fn Tree.insert_piece(edit self, at: Int, take piece: Piece) {
   claim @is_valid() and @quantity == old @quantity + (old piece).quantity()
   claim @units() == (old self).units()[..at] + (old piece).units() + (old self).units()[at..]
   claim old @height <= @height <= old @height + 1
+
+  // The piece's two ends are the only new cuts.
+  spec size = (old piece).quantity()
+
+  claim every cut in 0..at { @is_cut(cut) == (old self).is_cut(cut) }
+  claim @is_cut(at) and @is_cut(at + size)
+  claim every cut in at + 1..at + size { not @is_cut(cut) }
+  claim every cut in at + size + 1..=@quantity { @is_cut(cut) == (old self).is_cut(cut - size) }
 
   edit node = @root else {
     self = tree_of(Box.of(Node { left: Tree(), piece, right: Tree() }))
@@ -172,13 +205,19 @@ fn Tree.remove_pieces(edit self, at: Int, amount: Int) -> List<Piece> {
   claim @is_valid() and @quantity == old @quantity - amount
   claim units_of(result) == (old self).units()[at..at + amount]
   claim @units() == (old self).units()[..at] + (old self).units()[at + amount..]
+  claim @has_cuts_of(old self, at, amount)
+  claim if (old self).is_joined() { is_joined(result) }
 
   var out = List<Piece>(), remaining = amount
   while remaining > 0 {
     invariant units_of(out) == (old self).units()[at..at + amount - remaining]
     invariant @units() == (old self).units()[..at] + (old self).units()[at + amount - remaining..]
+    invariant @has_cuts_of(old self, at, amount - remaining)
+    invariant if 0 < remaining < amount { (old self).is_cut(at + amount - remaining) }
+    invariant if (old self).is_joined() { is_joined(out) }
 
     piece = @remove_piece(at, remaining)
+    proof push_keeps_joined(out, piece)
     remaining -= piece.quantity()
     out.push(piece)
   }
@@ -194,6 +233,9 @@ fn Tree.remove_piece(edit self, at: Int, most: Int) -> Piece {
   claim result.units() == (old self).units()[at..at + result.quantity()]
   claim @units() == (old self).units()[..at] + (old self).units()[at + result.quantity()..]
   claim old @height - 1 <= @height <= old @height + 1
+  claim @is_cut(at) and @has_cuts_of(old self, at, result.quantity())
+  claim result.quantity() == most or (old self).is_cut(at + result.quantity())
+  claim every cut in at + 1..at + result.quantity() { not (old self).is_cut(cut) }
 
   edit node = @root else never
   start = node.start()
@@ -227,6 +269,9 @@ fn Node.cut_out(edit self, from: Int, amount: Int) -> Piece {
     == (old @piece).units()[..from] + (old @piece).units()[from + amount..] + (old @right).units()
   claim identical(@left, old @left) and @right.is_valid()
   claim old @right.height <= @right.height <= old @right.height + 1
+  claim every cut in 1..=@right.quantity {
+    @right.is_cut(cut) == (old @right).is_cut(cut - @right.quantity + old @right.quantity)
+  }
 
   to = from + amount
   size = @piece.quantity()
@@ -250,6 +295,7 @@ fn Tree.rebalance(edit self) {
     and node.right.is_balanced()
     and -2 <= node.lean() <= 2
   claim @is_valid() and @units() == (old self).units()
+  claim every cut in 0..=@quantity { @is_cut(cut) == (old self).is_cut(cut) }
   claim if (old self).root is some(node) {
     taller = max(node.left.height, node.right.height)
     taller <= @height <= taller + 1 and if -1 <= node.lean() <= 1 { @height == taller + 1 }
@@ -312,6 +358,28 @@ pub spec fn Tree.units(self) -> [Unit] {
 
 pub spec fn Tree.is_valid(self) -> Bool { @is_measured() and @is_balanced() }
 
+// No piece could be joined to the next.
+pub spec fn Tree.is_joined(self) -> Bool {
+  every at in 0..@quantity { not (@is_cut(at) and continues_at(@units(), at)) }
+}
+
+// Whether `at` is between two pieces, or at either end. Each such position has an empty subtree.
+spec fn Tree.is_cut(self, at: Int) -> Bool {
+  claim if @is_measured() and result { 0 <= at <= @quantity }
+  claim if @is_measured() and (at == 0 or at == @quantity) { result }
+
+  node = @root else return at == 0
+  node.left.is_cut(at) or node.right.is_cut(at - (node.size() - node.right.quantity))
+}
+
+// Whether, apart from at `at`, this is cut just where `earlier` was before it lost `amount` units
+// there.
+spec fn Tree.has_cuts_of(self, earlier: Tree, at: Int, amount: Int) -> Bool {
+  every cut in 0..=@quantity {
+    cut == at or @is_cut(cut) == earlier.is_cut(if cut < at { cut } else { cut + amount })
+  }
+}
+
 // Every subtree has the right quantity and height.
 spec fn Tree.is_measured(self) -> Bool {
   claim if result { @quantity == @units().size and 0 <= @height <= @quantity }
@@ -336,3 +404,25 @@ spec fn Node.is_measurable(self) -> Bool {
 }
 
 spec fn Node.size(self) -> Int { @left.quantity + @piece.end - @piece.start + @right.quantity }
+
+// In a joined tree, both subtrees are joined, and the root's piece can't be joined to either.
+proof fn subtrees_are_joined(tree: Tree) {
+  require tree.is_measured()
+
+  claim if tree.is_joined() and tree.root is some(node) {
+    node.left.is_joined()
+      and node.right.is_joined()
+      and not continues_at(tree.units(), node.start())
+      and not continues_at(tree.units(), node.end())
+  }
+
+  if tree.root is some(node) {
+    prove every cut in 0..=node.left.quantity {
+      if node.left.is_cut(cut) { tree.is_cut(cut) }
+    }
+
+    prove every cut in 0..=node.right.quantity {
+      if node.right.is_cut(cut) { tree.is_cut(cut + node.end()) }
+    }
+  }
+}
