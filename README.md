@@ -62,7 +62,7 @@ In a queue of n pieces, a call takes O(log n) time for each piece that it adds o
 
 ## What's proved
 - No unit is lost, made up or reordered. Each push, insert, draw and peek adds or returns exactly the units that it should, with their true lots and offsets, and leaves the rest in order. So pieces that weren't adjacent in the same lot are never joined.
-- Neighbors that can rejoin always do. In a queue, and in every list that it returns, no piece starts where the one before it ended in the same lot.
+- Neighbors that can rejoin always do. In a queue, and in every list that it returns, no piece starts where the one before it ended in the same lot. So the same units always come as the same pieces, whatever cuts were made along the way, and inserting a piece and drawing it out again leaves the pieces as they were (proved.stet).
 - A lot's `totals` are just the ones that it was given, once each and in their order. `total` returns the one with that name, or 0 if there's none.
 - However a lot is cut up, its pieces' shares add up to exactly its totals. A draw, an insert or a displacing push changes the queue's total by exactly what goes in and comes out (proved.stet).
 - A share depends only on the lot and the offsets, and is less than 1 from its exact proportion. Many small draws cost what one draw of the same stretch would.

@@ -1,7 +1,7 @@
 // Laws about several calls. This file is only here for its proofs, and users can't import it.
 
 import ./lots { Queue, sum_shares }
-import ./pieces { Lot, Piece, Unit, units_of, worth }
+import ./pieces { Lot, Piece, Unit, continues_at, is_joined, units_of, worth }
 
 // Two lists that hold the same units carry the same totals, however they're cut up and shuffled.
 pub proof fn cuts_never_change_a_total(one: [Piece], other: [Piece], name: Str) {
@@ -79,6 +79,52 @@ pub fn small_draws_never_drift(edit queue: Queue, at: Int, amounts: [Size], name
   }
 
   paid
+}
+
+// There's only one way to divide some units into joined pieces. So the pieces that a queue returns
+// depend only on the units that it holds, and not on the cuts that were made along the way.
+pub proof fn same_units_make_same_pieces(one: [Piece], other: [Piece]) {
+  require is_joined(one), is_joined(other), units_of(one) == units_of(other)
+  decreases one.size
+
+  claim one == other
+
+  if one.size > 0 { first_piece_is_longest(one) }
+  if other.size > 0 { first_piece_is_longest(other) }
+  if one.size > 0 and other.size > 0 {
+    prove units_of(one)[0] == one[0].units()[0] and units_of(other)[0] == other[0].units()[0]
+    prove one[0].quantity() == other[0].quantity()
+    prove one[0] == other[0]
+    same_units_make_same_pieces(one[1..], other[1..])
+  }
+}
+
+// Inserting a piece and drawing it out again gives back that piece, and leaves no cut behind.
+pub fn draw_undoes_insert(edit queue: Queue, at: Int, piece: Piece) -> Bool {
+  claim result
+
+  before = queue.pieces()
+  queue.insert(at, piece) catch _ { return queue.pieces() == before }
+  drawn = queue.draw(at, piece.quantity()) catch _ { return false }
+  after = queue.pieces()
+  proof same_units_make_same_pieces(drawn, [piece])
+  proof same_units_make_same_pieces(after, before)
+  drawn == [piece] and after == before
+}
+
+// A joined list's first piece goes on for as long as its units continue each other.
+proof fn first_piece_is_longest(list: [Piece]) {
+  require is_joined(list), list.size > 0
+
+  claim units_of(list) == list[0].units() + units_of(list[1..])
+  claim every at in 1..list[0].quantity() { continues_at(units_of(list), at) }
+  claim not continues_at(units_of(list), list[0].quantity())
+
+  prove units_of(list) == list[0].units() + units_of(list[1..])
+
+  if list.size > 1 {
+    prove units_of(list[1..]) == list[1].units() + units_of(list[2..])
+  }
 }
 
 proof fn worth_adds_up(first: [Unit], second: [Unit], name: Str) {
