@@ -19,3 +19,4 @@
 - A draw or a peek of 0 returns no pieces, and cuts nothing.
 - A queue with a capacity of 0 passes every displacing push straight through.
 - When `draw_front` or `draw_back` is refused, its `OutOfRange` has `at: 0`.
+- An `insert` that's out of range fails with `OutOfRange`, which has `amount: 0`, even if the piece doesn't fit either.

@@ -88,6 +88,9 @@ pub fn Queue.peek(self, at: Int, amount: Int) -> List<Piece> fails OutOfRange {
   claim succeeds == (0 <= at <= at + amount <= @quantity())
   claim if succeeds { units_of(result) == @units()[at..at + amount] }
   claim if succeeds { is_joined(result) }
+  claim if fails OutOfRange(e) {
+    e.at == at and e.amount == amount and e.quantity == @quantity()
+  }
 
   @check_range(at, amount)
   @contents.read(at, amount)
@@ -101,6 +104,9 @@ pub fn Queue.insert(edit self, at: Int, take piece: Piece) fails OutOfRange | No
   claim succeeds == (0 <= at <= before.size and before.size + added.size <= @capacity)
   claim if succeeds { @units() == before[..at] + added + before[at..] }
   claim if fails { identical(self, old self) }
+  claim if not (0 <= at <= before.size) { fails OutOfRange } else { never fails OutOfRange }
+  claim if fails OutOfRange(e) { e.at == at and e.amount == 0 and e.quantity == before.size }
+  claim if fails NoRoom(e) { e.amount == added.size and e.room == @room() }
 
   @check_range(at, 0)
   @check_room(piece)
@@ -114,6 +120,7 @@ pub fn Queue.push_front(edit self, take piece: Piece) fails NoRoom {
   claim succeeds == (before.size + added.size <= @capacity)
   claim if succeeds { @units() == added + before }
   claim if fails { identical(self, old self) }
+  claim if fails NoRoom(e) { e.amount == added.size and e.room == @room() }
 
   @check_room(piece)
   @contents.insert(0, piece)
@@ -126,6 +133,7 @@ pub fn Queue.push_back(edit self, take piece: Piece) fails NoRoom {
   claim succeeds == (before.size + added.size <= @capacity)
   claim if succeeds { @units() == before + added }
   claim if fails { identical(self, old self) }
+  claim if fails NoRoom(e) { e.amount == added.size and e.room == @room() }
 
   @check_room(piece)
   @contents.insert(@quantity(), piece)
@@ -200,6 +208,9 @@ pub fn Queue.draw(edit self, at: Int, amount: Int) -> List<Piece> fails OutOfRan
   claim if succeeds { is_joined(result) }
   claim if succeeds { @units() == before[..at] + before[at + amount..] }
   claim if fails { identical(self, old self) }
+  claim if fails OutOfRange(e) {
+    e.at == at and e.amount == amount and e.quantity == before.size
+  }
 
   @check_range(at, amount)
   @contents.remove(at, amount)
@@ -215,6 +226,9 @@ pub fn Queue.draw_front(edit self, amount: Int) -> List<Piece> fails OutOfRange 
 
   claim if succeeds { is_joined(result) }
   claim if fails { identical(self, old self) }
+  claim if fails OutOfRange(e) {
+    e.at == 0 and e.amount == amount and e.quantity == before.size
+  }
 
   @draw(0, amount)
 }
@@ -229,6 +243,9 @@ pub fn Queue.draw_back(edit self, amount: Int) -> List<Piece> fails OutOfRange {
 
   claim if succeeds { is_joined(result) }
   claim if fails { identical(self, old self) }
+  claim if fails OutOfRange(e) {
+    e.at == 0 and e.amount == amount and e.quantity == before.size
+  }
 
   @check_range(0, amount)
   @draw(@quantity() - amount, amount)

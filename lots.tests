@@ -47,6 +47,11 @@ test "a piece that doesn't fit is refused whole" {
   expect queue.room() == 0
 }
 
+test "an insert that's out of range and doesn't fit is refused for its position" {
+  var queue = stocked()
+  expect queue.insert(13, lot(4, "d", 9)) fails OutOfRange { at: 13, amount: 0, quantity: 12 }
+}
+
 test "a queue with no stated capacity fills up before its quantity can overflow" {
   var queue = Queue()
   queue.push_back(lot(1, "a", Int.max_value()))

@@ -51,6 +51,14 @@ pub fn Lot.new(id: Int, label: Str, quantity: Int, totals: [(Str, Int)] = []) ->
     if succeeds and every (given, _) in totals { given != name } { result.total(name) == 0 }
   }
 
+  // A refusal names what was wrong.
+  claim if fails :no_quantity(given) { given == quantity and quantity < 1 }
+  claim if fails :repeated_total(name) {
+    any i in 0..totals.size {
+      totals[i].0 == name and any j in 0..i { totals[j].0 == name }
+    }
+  }
+
   // An empty lot would have no unit to carry its totals, so they'd be lost.
   if quantity < 1 { fail :no_quantity(quantity) }
 
