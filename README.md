@@ -68,7 +68,7 @@ In a queue of n pieces, a call takes O(log n) time for each piece that it adds o
 - A share depends only on the lot and the offsets, and is less than 1 from its exact proportion. Many small draws cost what one draw of the same stretch would.
 - A queue never holds more than its capacity. A displacing push forces out no more than it has to, and returns all of it.
 - A call on a queue fails exactly when it's out of range or doesn't fit, and then it changes nothing. Each failure, a `LotError` too, names a true cause and holds the right figures.
-- The tree that holds the pieces stays balanced, and the package's arithmetic never overflows.
+- The tree that holds the pieces stays balanced, the package's arithmetic never overflows, and every call ends.
 
 ## What's only tested
 - The text that a failure or a piece is printed as.

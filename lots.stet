@@ -7,6 +7,7 @@
 pub module
 
 must only panic explicitly
+must terminate
 
 import ./pieces { is_joined, units_of, worth }
 import ./tree { Tree }
