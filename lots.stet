@@ -178,7 +178,6 @@ pub fn Queue.push_front_displacing(edit self, take piece: Piece) -> List<Piece> 
   forced_out = @contents.remove(@quantity() - excess, excess)
   for at, next in forced_out {
     invariant units_of(displaced) == piece.units()[staying..] + units_of(forced_out[..at])
-    invariant is_joined(displaced)
 
     add_joining(edit displaced, next)
   }

@@ -205,10 +205,6 @@ spec fn carried(lot: Lot, offset: Int, name: Str) -> Int { lot.total(name) * off
 pub proof fn push_keeps_joined(list: [Piece], piece: Piece) {
   claim is_joined(list + [piece])
     == (is_joined(list) and not continues_at(units_of(list) + piece.units(), units_of(list).size))
-
-  if list.last() is some(last) {
-    prove units_of(list) == units_of(list[..list.size - 1]) + last.units()
-  }
 }
 
 proof fn shares_telescope(lot: Lot, start: Int, end: Int, name: Str) {

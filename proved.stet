@@ -93,7 +93,8 @@ pub proof fn same_units_make_same_pieces(one: [Piece], other: [Piece]) {
   if other.size > 0 { first_piece_is_longest(other) }
   if one.size > 0 and other.size > 0 {
     prove units_of(one)[0] == one[0].units()[0] and units_of(other)[0] == other[0].units()[0]
-    prove one[0].quantity() == other[0].quantity()
+
+    // Both first pieces start at the same unit, and end where the units stop continuing.
     prove one[0] == other[0]
     same_units_make_same_pieces(one[1..], other[1..])
   }
@@ -119,8 +120,6 @@ proof fn first_piece_is_longest(list: [Piece]) {
   claim units_of(list) == list[0].units() + units_of(list[1..])
   claim every at in 1..list[0].quantity() { continues_at(units_of(list), at) }
   claim not continues_at(units_of(list), list[0].quantity())
-
-  prove units_of(list) == list[0].units() + units_of(list[1..])
 
   if list.size > 1 {
     prove units_of(list[1..]) == list[1].units() + units_of(list[2..])

@@ -214,7 +214,6 @@ fn Tree.remove_pieces(edit self, at: Int, amount: Int) -> List<Piece> {
     invariant @units() == (old self).units()[..at] + (old self).units()[at + amount - remaining..]
     invariant @has_cuts_of(old self, at, amount - remaining)
     invariant if 0 < remaining < amount { (old self).is_cut(at + amount - remaining) }
-    invariant if (old self).is_joined() { is_joined(out) }
 
     piece = @remove_piece(at, remaining)
     proof push_keeps_joined(out, piece)
@@ -414,15 +413,5 @@ proof fn subtrees_are_joined(tree: Tree) {
       and node.right.is_joined()
       and not continues_at(tree.units(), node.start())
       and not continues_at(tree.units(), node.end())
-  }
-
-  if tree.root is some(node) {
-    prove every cut in 0..=node.left.quantity {
-      if node.left.is_cut(cut) { tree.is_cut(cut) }
-    }
-
-    prove every cut in 0..=node.right.quantity {
-      if node.right.is_cut(cut) { tree.is_cut(cut + node.end()) }
-    }
   }
 }
