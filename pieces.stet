@@ -116,7 +116,11 @@ pub Piece is Shown {
   fn text(self) -> Text { "{@lot.label} #{@lot.id} [{@start}..{@end}]" }
 }
 
-pub fn Piece.quantity(self) -> Int { @end - @start }
+pub fn Piece.quantity(self) -> Int {
+  claim result == @units().size
+
+  @end - @start
+}
 
 // Returns this piece's share of the lot's total with this name. Each cut is rounded once, from the
 // lot's own figures, so the pieces on its two sides always agree on it.
