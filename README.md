@@ -70,7 +70,7 @@ In a queue of n pieces, a call takes O(log n) time for each piece that it adds o
 - A call on a queue fails exactly when it's out of range or doesn't fit, and then it changes nothing. Each failure, a `LotError` too, names a true cause and holds the right figures.
 - The tree that holds the pieces stays balanced, the package's arithmetic never overflows, and every call ends.
 
-The proofs stop at what a caller passes in. Two lots whose ids, labels, quantities and totals all match count as one lot, and a piece that's pushed twice counts twice. They don't cover running out of memory or stack, though the recursion only follows the tree's height.
+The proofs stop at what a caller passes in. Two lots whose ids, labels, quantities and totals all match count as one lot, and a piece that's pushed twice counts twice. No proof covers running out of memory or stack, though the recursion only follows the tree's height.
 
 ## What's only tested
 - The text that a failure or a piece is printed as.
