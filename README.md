@@ -68,7 +68,8 @@ In a queue of n pieces, a call takes O(log n) time for each piece that it adds o
 - A share depends only on the lot and the offsets, and is less than 1 from its exact proportion. Many small draws cost what one draw of the same stretch would.
 - A queue never holds more than its capacity. A displacing push forces out no more than it has to, and returns all of it.
 - A call on a queue fails exactly when it's out of range or doesn't fit, and then it changes nothing. Each failure, a `LotError` too, names a true cause and holds the right figures.
-- The tree that holds the pieces stays balanced, the package's arithmetic never overflows, and every call ends.
+- Every call ends, and none overflows or panics, unless you give `slice` or `split` a bad range, or `Queue` a negative capacity. Those three are checked at run time.
+- The tree that holds the pieces stays balanced.
 
 The proofs stop at what a caller passes in. Two lots whose ids, labels, quantities and totals all match count as one lot, and a piece that's pushed twice counts twice. No proof covers running out of memory or stack, though the recursion only follows the tree's height.
 
@@ -76,5 +77,3 @@ The proofs stop at what a caller passes in. Two lots whose ids, labels, quantiti
 - The text that a failure or a piece is printed as.
 
 The time that a call takes is only measured. Beside the proofs, tests/model.tests checks every call on a queue against a plain list of units, with quantities from 1 to nearly the largest Int.
-
-The ranges given to `slice` and `split`, and that a capacity isn't negative, are checked at run time.

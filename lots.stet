@@ -51,6 +51,7 @@ pub spec fn Queue.units(self) -> [Unit] { @contents.units() }
 // Makes an empty queue. By default it holds as many units as an Int can count.
 pub fn Queue.new(capacity: Capacity = Int.max_value()) -> Queue {
   claim result.capacity == capacity and result.units() == []
+  claim never panics
 
   Queue { capacity, contents: Tree() }
 }
@@ -58,6 +59,7 @@ pub fn Queue.new(capacity: Capacity = Int.max_value()) -> Queue {
 // Returns the number of units that the queue holds.
 pub fn Queue.quantity(self) -> Int {
   claim result == @units().size
+  claim never panics
 
   @contents.quantity
 }
@@ -65,6 +67,7 @@ pub fn Queue.quantity(self) -> Int {
 // Returns the number of units that can be added without displacing any.
 pub fn Queue.room(self) -> Int {
   claim result == @capacity - @units().size and result >= 0
+  claim never panics
 
   @capacity - @quantity()
 }
@@ -73,6 +76,7 @@ pub fn Queue.room(self) -> Int {
 pub fn Queue.pieces(self) -> List<Piece> {
   claim units_of(result) == @units()
   claim is_joined(result)
+  claim never panics except ["deep recursion"]
 
   @contents.read(0, @quantity())
 }
@@ -80,6 +84,7 @@ pub fn Queue.pieces(self) -> List<Piece> {
 // Returns the sum of all the pieces' shares of a total. It visits every piece.
 pub fn Queue.total(self, name: Str) -> i128 {
   claim result == worth(@units(), name)
+  claim never panics except ["deep recursion"]
 
   sum_shares(@pieces(), name)
 }
@@ -92,6 +97,8 @@ pub fn Queue.peek(self, at: Int, amount: Int) -> List<Piece> fails OutOfRange {
   claim if fails OutOfRange(e) {
     e.at == at and e.amount == amount and e.quantity == @quantity()
   }
+
+  claim never panics except ["deep recursion"]
 
   @check_range(at, amount)
   @contents.read(at, amount)
@@ -108,6 +115,7 @@ pub fn Queue.insert(edit self, at: Int, take piece: Piece) fails OutOfRange | No
   claim if not (0 <= at <= before.size) { fails OutOfRange } else { never fails OutOfRange }
   claim if fails OutOfRange(e) { e.at == at and e.amount == 0 and e.quantity == before.size }
   claim if fails NoRoom(e) { e.amount == added.size and e.room == @room() }
+  claim never panics except ["deep recursion"]
 
   @check_range(at, 0)
   @check_room(piece)
@@ -122,6 +130,7 @@ pub fn Queue.push_front(edit self, take piece: Piece) fails NoRoom {
   claim if succeeds { @units() == added + before }
   claim if fails { identical(self, old self) }
   claim if fails NoRoom(e) { e.amount == added.size and e.room == @room() }
+  claim never panics except ["deep recursion"]
 
   @check_room(piece)
   @contents.insert(0, piece)
@@ -135,6 +144,7 @@ pub fn Queue.push_back(edit self, take piece: Piece) fails NoRoom {
   claim if succeeds { @units() == before + added }
   claim if fails { identical(self, old self) }
   claim if fails NoRoom(e) { e.amount == added.size and e.room == @room() }
+  claim never panics except ["deep recursion"]
 
   @check_room(piece)
   @contents.insert(@quantity(), piece)
@@ -148,6 +158,7 @@ pub fn Queue.push_back_displacing(edit self, take piece: Piece) -> List<Piece> {
   claim units_of(result) + @units() == all
   claim is_joined(result)
   claim @quantity() == min(all.size, @capacity)
+  claim never panics except ["deep recursion"]
 
   size = piece.quantity()
   staying = min(size, @capacity)
@@ -168,6 +179,7 @@ pub fn Queue.push_front_displacing(edit self, take piece: Piece) -> List<Piece> 
   claim @units() + units_of(result) == all
   claim is_joined(result)
   claim @quantity() == min(all.size, @capacity)
+  claim never panics except ["deep recursion"]
 
   size = piece.quantity()
   staying = min(size, @capacity)
@@ -212,6 +224,8 @@ pub fn Queue.draw(edit self, at: Int, amount: Int) -> List<Piece> fails OutOfRan
     e.at == at and e.amount == amount and e.quantity == before.size
   }
 
+  claim never panics except ["deep recursion"]
+
   @check_range(at, amount)
   @contents.remove(at, amount)
 }
@@ -230,6 +244,8 @@ pub fn Queue.draw_front(edit self, amount: Int) -> List<Piece> fails OutOfRange 
     e.at == 0 and e.amount == amount and e.quantity == before.size
   }
 
+  claim never panics except ["deep recursion"]
+
   @draw(0, amount)
 }
 
@@ -246,6 +262,8 @@ pub fn Queue.draw_back(edit self, amount: Int) -> List<Piece> fails OutOfRange {
   claim if fails OutOfRange(e) {
     e.at == 0 and e.amount == amount and e.quantity == before.size
   }
+
+  claim never panics except ["deep recursion"]
 
   @check_range(0, amount)
   @draw(@quantity() - amount, amount)
@@ -264,6 +282,7 @@ fn Queue.check_room(self, piece: Piece) fails NoRoom {
 // Adds up the pieces' shares of a total. The sum for several lots may not fit in an Int.
 pub fn sum_shares(list: [Piece], name: Str) -> i128 {
   claim result == worth(units_of(list), name)
+  claim never panics
 
   var sum = i128(0)
   for piece in list { sum += piece.share(name) }

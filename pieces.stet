@@ -59,6 +59,8 @@ pub fn Lot.new(id: Int, label: Str, quantity: Int, totals: [(Str, Int)] = []) ->
     }
   }
 
+  claim never panics
+
   // An empty lot would have no unit to carry its totals, so they'd be lost.
   if quantity < 1 { fail :no_quantity(quantity) }
 
@@ -83,6 +85,7 @@ pub fn Lot.total(self, name: Str) -> Int {
   }
 
   claim if every total in @totals { total.name != name } { result == 0 }
+  claim never panics
 
   @totals.first_where(total => total.name == name)?.amount else 0
 }
@@ -90,6 +93,7 @@ pub fn Lot.total(self, name: Str) -> Int {
 // Returns the whole lot as one piece.
 pub fn Lot.whole(take self) -> Piece {
   claim identical(result.lot.value, old self) and result.start == 0 and result.end == old @quantity
+  claim never panics
 
   end = @quantity
   Piece { lot: Frozen.of(self), start: 0, end }
@@ -118,6 +122,7 @@ pub Piece is Shown {
 
 pub fn Piece.quantity(self) -> Int {
   claim result == @units().size
+  claim never panics
 
   @end - @start
 }
@@ -142,6 +147,7 @@ pub fn Piece.slice(self, from: Int, to: Int) -> Piece {
   require 0 <= from < to <= @quantity()
 
   claim result.units() == @units()[from..to]
+  claim never panics
 
   Piece { lot: @lot, start: @start + from, end: @start + to }
 }
@@ -151,6 +157,7 @@ pub fn Piece.split(self, amount: Int) -> (Piece, Piece) {
   require 0 < amount < @quantity()
 
   claim result.0.quantity() == amount and result.0.units() + result.1.units() == @units()
+  claim never panics
 
   (@slice(0, amount), @slice(amount, @quantity()))
 }
@@ -159,6 +166,7 @@ pub fn Piece.split(self, amount: Int) -> (Piece, Piece) {
 pub fn Piece.join(self, next: Piece) -> Piece? {
   claim (result is not none) == (@lot == next.lot and @end == next.start)
   claim if result is some(joined) { joined.units() == @units() + next.units() }
+  claim never panics
 
   if @end != next.start or @lot != next.lot { return none }
   Piece { lot: @lot, start: @start, end: next.end }
