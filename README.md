@@ -69,7 +69,7 @@ In a queue of n pieces, a call takes O(log n) time for each piece that it adds o
 - A queue never holds more than its capacity. A displacing push forces out no more than it has to, and returns all of it.
 - A call on a queue fails exactly when it's out of range or doesn't fit, and then it changes nothing. Each failure, a `LotError` too, names a true cause and holds the right figures.
 - Every call ends, and none overflows or panics, unless you give `slice` or `split` a bad range, or `Queue` a negative capacity. Those three are checked at run time.
-- The tree that holds the pieces stays balanced.
+- The tree that holds the pieces stays balanced, and is never more than 126 levels deep.
 
 The proofs stop at what a caller passes in. Two lots whose ids, labels, quantities and totals all match count as one lot, and a piece that's pushed twice counts twice. No proof covers running out of memory or stack, though the recursion only follows the tree's height.
 

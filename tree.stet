@@ -355,7 +355,12 @@ pub spec fn Tree.units(self) -> [Unit] {
   node.left.units() + node.piece.units() + node.right.units()
 }
 
-pub spec fn Tree.is_valid(self) -> Bool { @is_measured() and @is_balanced() }
+pub spec fn Tree.is_valid(self) -> Bool {
+  // However many pieces it holds, it's never deep enough to be slow or to fill the stack.
+  claim if result { @height <= 126 } by { height_is_logarithmic(self, 63) }
+
+  @is_measured() and @is_balanced()
+}
 
 // No piece could be joined to the next.
 pub spec fn Tree.is_joined(self) -> Bool {
@@ -413,5 +418,20 @@ proof fn subtrees_are_joined(tree: Tree) {
       and node.right.is_joined()
       and not continues_at(tree.units(), node.start())
       and not continues_at(tree.units(), node.end())
+  }
+}
+
+// A tree's smaller subtree has under half of its units, and is at most 2 levels shorter than it.
+proof fn height_is_logarithmic(tree: Tree, bits: Int) {
+  require 0 <= bits <= 63
+  decreases bits
+
+  claim if tree.is_measured() and tree.is_balanced() and tree.quantity < (1 << bits) {
+    tree.height <= 2 * bits
+  }
+
+  if bits > 0 and tree.root is some(node) {
+    height_is_logarithmic(node.left, bits - 1)
+    height_is_logarithmic(node.right, bits - 1)
   }
 }
