@@ -42,6 +42,8 @@ A `Lot` has an `id`, a `label`, a `quantity` of at least 1, and any number of na
 
 A piece's share is `total * end / quantity - total * start / quantity`, with each division rounded toward 0. So a cost of 100 over three units is 33, 33 and 34, in whatever order and amounts they're drawn. Quantities and totals can be as large as an Int, and totals can be negative.
 
+Each total is rounded on its own, so a piece's shares of `net` and `tax` may not add up to its share of `gross`. Store just the parts, and add up their shares.
+
 ## The queue
 A position is a number of units from the front. Every list of pieces is in order from front to back, even one that came out of the back. Whenever two pieces that were adjacent in the same lot meet again, they become one.
 
@@ -52,13 +54,13 @@ A position is a number of units from the front. Every list of pieces is in order
 | `insert(at, piece)` | The same at any position, even inside another piece. |
 | `push_front_displacing(piece)`, `push_back_displacing(piece)` | Adds a piece, and returns what that forces out of the other end. That includes part of the piece itself, if it's larger than the capacity. |
 | `draw(at, amount)`, `draw_front(amount)`, `draw_back(amount)` | Removes that amount, and returns its pieces. |
-| `peek(at, amount)`, `pieces()` | Returns pieces without removing them. |
+| `peek(at, amount)`, `pieces()` | Returns pieces without removing them. If you push those, their units and shares count twice. |
 | `quantity()`, `room()`, `capacity` | Says how much it holds, has room for and can hold. |
 | `total(name)` | Adds up a total over all that it holds. |
 
 A position or an amount that's negative or goes past the end fails with `OutOfRange`. A call that fails changes nothing.
 
-In a queue of n pieces, a call takes O(log n) time for each piece that it adds or returns, whatever their quantities. `total` visits every piece. With a million lots, a push took about 0.3 µs, a small draw from the front 0.1 µs, and one from a random position 2 µs (test/million_lots.stet).
+In a queue of n pieces, a call takes O(log n) time for each piece that it adds or returns, whatever their quantities. `total` visits every piece. Working out a share, or rejoining two pieces, also goes through the lot's totals, which adds about 1 µs for each thousand. With a million lots, a push took about 0.3 µs, a small draw from the front 0.1 µs, and one from a random position 2 µs (test/million_lots.stet).
 
 ## What's proved
 - No unit is lost, made up or reordered. Each push, insert, draw and peek adds or returns exactly the units that it should, with their true lots and offsets, and leaves the rest in order. So pieces that weren't adjacent in the same lot are never joined.
@@ -71,9 +73,12 @@ In a queue of n pieces, a call takes O(log n) time for each piece that it adds o
 - Every call ends, and none overflows or panics, unless you give `slice` or `split` a bad range, or `Queue` a negative capacity. Those three are checked at run time.
 - The tree that holds the pieces stays balanced, and is never more than 126 levels deep.
 
-The proofs stop at what a caller passes in. Two lots whose ids, labels, quantities and totals all match count as one lot, and a piece that's pushed twice counts twice. No proof covers running out of memory or stack, though the recursion only follows the tree's height.
+The proofs stop at what a caller passes in. Two lots count as one if they have the same id, label and quantity, and the same totals in the same order. A piece that's pushed twice counts twice.
+
+No proof covers running out of memory or stack, though the recursion only follows the tree's height. So a program that says `must not panic` can't use a queue, while one that says `must only panic explicitly` can.
 
 ## What's only tested
 - The text that a failure or a piece is printed as.
+- That a push, insert, draw or peek doesn't visit every piece (test/million_lots.stet). The times above are only measured.
 
-The time that a call takes is only measured. Beside the proofs, tests/model.tests checks every call on a queue against a plain list of units, with quantities from 1 to nearly the largest Int.
+Beside the proofs, tests/model.tests checks every call on a queue against a plain list of units, with quantities from 1 to nearly the largest Int.

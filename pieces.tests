@@ -38,6 +38,12 @@ test "each total is shared on its own, and one that's missing is 0" {
   expect tail.share("freight") == 0
 }
 
+test "totals that add up in a lot needn't add up in each of its pieces" {
+  whole = Lot(1, "oil", 5, [("net", 3), ("tax", 2), ("gross", 5)]).whole()
+  unit = whole.slice(0, 1)
+  expect unit.share("net") == 0 and unit.share("tax") == 0 and unit.share("gross") == 1
+}
+
 test "the largest lots and totals are shared exactly" {
   most = Int.max_value()
   cost = each(most, Int.min_value(), 1, -1)
