@@ -120,10 +120,6 @@ proof fn first_piece_is_longest(list: [Piece]) {
   claim units_of(list) == list[0].units() + units_of(list[1..])
   claim every at in 1..list[0].quantity() { continues_at(units_of(list), at) }
   claim not continues_at(units_of(list), list[0].quantity())
-
-  if list.size > 1 {
-    prove units_of(list[1..]) == list[1].units() + units_of(list[2..])
-  }
 }
 
 proof fn worth_adds_up(first: [Unit], second: [Unit], name: Str) {
