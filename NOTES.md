@@ -1,24 +1,36 @@
 # Notes
 
 ## Open questions
-- **What makes two lots the same lot?** SPEC.md doesn't say. A label can't, since two deliveries may share one, and nor can a number that a queue hands out, since pieces move between queues. So the caller gives each lot an id. Two lots are the same only if their ids, labels, quantities and totals all match, so an id that's reused by mistake can't change a total. But two deliveries that match in all of those do rejoin, and a lot that's rebuilt with its totals in another order, as a database might return them, doesn't rejoin the original. The alternative for that is to sort totals by name, and lose the caller's order.
-- **Should a queue refuse units that it already holds?** Here it doesn't, since a piece is a plain value. So pushing a piece twice, or pushing what `peek` returned, silently doubles its units and its cost. Refusing would take an index of each lot's offsets and a new failure on every push, and would still miss a piece that's in two queues.
-- **Is a total that a lot doesn't have 0, or a mistake?** Here it's 0, so that one queue can hold lots with different totals. But a misspelled name, such as `"Cost"` for `"cost"`, then silently gives 0 too. The alternative is to return none, or to fail.
-- **Should totals that add up in a lot also add up in each piece?** Here each is rounded on its own. So with a net of 3, a tax of 2 and a gross of 5 over five units, the first unit carries 0, 0 and 1. The alternative is to let a lot declare one total as the sum of others.
-- **Does every push displace?** Here the caller chooses. A plain push refuses what doesn't fit, as a warehouse would, and a displacing push makes room, as a pipeline does.
-- **Should a bad cut or capacity be a failure that the caller can catch?** Here `slice`, `split` and `Queue` panic, even on a `split` at either end of a piece, so a caller has to check a user's numbers first. A queue's own calls fail instead.
+None.
 
 ## What must always hold
 1. No unit is lost, made up or moved out of order. A draw gives me exactly the stretch that I asked for, and each piece names its true lot and offsets.
 2. However a lot is cut up, its pieces' shares add up to exactly its totals.
 3. A piece's share depends only on its offsets, so many small draws cost the same as one large one, and no share is a whole unit away from its exact proportion.
 4. Neighbors become one piece if they were adjacent in the same lot, and never otherwise.
-5. A container never holds more than its capacity, and I'm handed all that a push displaces.
+5. A container never holds more than its capacity, and I'm handed all that a push or a move displaces.
 6. A call that's refused changes nothing.
+7. A pick takes exactly the amount that I asked for, only from its selection, and never leaves a matching unit that's nearer its end than one that it took.
+8. A move happens whole or not at all. If it's refused, neither queue changes.
+9. After a move, the two queues and what was forced out hold exactly the units and totals that the two queues held before.
 
 ## Other rules
+- The caller gives each lot an id. Two lots are the same if their ids, labels and quantities match, and they have the same totals in the same order.
+- A queue accepts units that it already holds, and then counts them and their totals twice.
+- A total that a lot doesn't have is 0.
+- Each total is rounded on its own, even if it's the sum of others in the lot.
+- The caller chooses whether a push displaces. A plain one refuses what doesn't fit.
+- A bad range for `slice` or `split`, or a negative capacity, panics. A queue's own calls fail instead.
 - A label or a total's name is any text, even an empty one, and is compared exactly.
-- A draw or a peek of 0 returns no pieces, and cuts nothing.
-- A queue with a capacity of 0 passes every displacing push straight through.
+- A draw, a peek, a pick or a move of 0 returns no pieces, and cuts nothing. A move of 0 fits a full target.
+- A queue with a capacity of 0 passes every displacing push or move straight through.
 - When `draw_front` or `draw_back` is refused, its `OutOfRange` has `at: 0`.
 - An `insert` that's out of range fails with `OutOfRange`, which has `amount: 0`, even if the piece doesn't fit either.
+- A selection is everything, one label or one lot id. An id selects every lot that has it, even lots that differ otherwise.
+- I can ask how much of a selection a queue holds, what that carries of a total, and where each of its pieces lies. If nothing matches, the answers are 0, 0 and no pieces.
+- A pick returns its pieces from front to back, rejoined, and the rest closes up in order. An amount that's negative, or more than the selection holds, is a shortage, which gives the amount and how much is held.
+- A recall removes all of a selection, returns it as a pick would, and never fails.
+- A move takes what a pick or a draw would, and adds it to either end of another queue, as one block in the same order. It returns what left the source.
+- A plain move is refused unless all of it fits, with the whole amount and the target's room. A displacing move forces just what doesn't fit out of the target's other end, moved units included, and returns that separately.
+- If the source would refuse the pick or the draw, a move is refused in that way, even if the target lacks room too.
+- A pick or a move that succeeds takes time only for the pieces that it passes over, takes or forces out. A question, a recall or a refused call may go through the whole queue.

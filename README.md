@@ -42,8 +42,6 @@ A `Lot` has an `id`, a `label`, a `quantity` of at least 1, and any number of na
 
 A piece's share is `total * end / quantity - total * start / quantity`, with each division rounded toward 0. So a cost of 100 over three units is 33, 33 and 34, in whatever order and amounts they're drawn. Quantities and totals can be as large as an Int, and totals can be negative.
 
-Each total is rounded on its own, so a piece's shares of `net` and `tax` may not add up to its share of `gross`. Store just the parts, and add up their shares.
-
 ## The queue
 A position is a number of units from the front. Every list of pieces is in order from front to back, even one that came out of the back. Whenever two pieces that were adjacent in the same lot meet again, they become one.
 
@@ -61,6 +59,14 @@ A position is a number of units from the front. Every list of pieces is in order
 A position or an amount that's negative or goes past the end fails with `OutOfRange`. A call that fails changes nothing.
 
 In a queue of n pieces, a call takes O(log n) time for each piece that it adds or returns, whatever their quantities. `total` visits every piece. Working out a share, or rejoining two pieces, also goes through the lot's totals, which adds about 1 µs for each thousand. With a million lots, a push took about 0.3 µs, a small draw from the front 0.1 µs, and one from a random position 2 µs (test/million_lots.stet).
+
+## What to watch for
+- **Give each delivery its own id.** Two that match in id, label, quantity and totals are the same lot, and their pieces rejoin. A lot that's rebuilt with its totals in another order, as a database might return them, doesn't rejoin the original.
+- **A queue accepts units that it already holds.** Pushing a piece twice, or pushing what `peek` or `pieces` returned, silently doubles its units and its cost.
+- **A misspelled total is silently 0,** such as `"Cost"` for `"cost"`.
+- **Each total is rounded on its own,** so a piece's shares of `net` and `tax` may not add up to its share of `gross`. Store just the parts, and add up their shares.
+- **A plain push never makes room.** For a pipeline, use a displacing one.
+- **`slice`, `split` and `Queue` panic** on a bad range or a negative capacity, even on a `split` at either end of a piece. Check a user's numbers first.
 
 ## What's proved
 - No unit is lost, made up or reordered. Each push, insert, draw and peek adds or returns exactly the units that it should, with their true lots and offsets, and leaves the rest in order. So pieces that weren't adjacent in the same lot are never joined.
