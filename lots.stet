@@ -10,13 +10,18 @@ must only panic explicitly
 must terminate
 
 import ./pieces { is_joined, units_of, worth }
+import ./selections
 import ./tree { Tree }
 
 pub type Lot = pieces.Lot
 pub type LotError = pieces.LotError
 pub type Piece = pieces.Piece
+pub type Selection = selections.Selection
 pub type Total = pieces.Total
 pub type Unit = pieces.Unit  // Only claims use this.
+
+// A piece that starts at position `at` in a queue.
+pub data Located { at: Int, piece: Piece }
 
 // The `amount` units at position `at` aren't all among the `quantity` that the queue holds.
 pub data OutOfRange { at: Int, amount: Int, quantity: Int }
@@ -87,6 +92,32 @@ pub fn Queue.total(self, name: Str) -> i128 {
   claim never panics except ["deep recursion"]
 
   sum_shares(@pieces(), name)
+}
+
+// Returns how many units of a selection the queue holds. It visits every piece.
+pub fn Queue.quantity_of(self, selection: Selection) -> Int {
+  var held = 0
+  for piece in @pieces() {
+    if selection.has(piece.lot.value) { held += piece.quantity() }
+  }
+
+  held
+}
+
+// Returns the sum of a selection's shares of a total. It visits every piece.
+pub fn Queue.total_of(self, selection: Selection, name: Str) -> i128 {
+  sum_shares(@pieces().filter(piece => selection.has(piece.lot.value)), name)
+}
+
+// Returns each piece of a selection with its position, from front to back. It visits every piece.
+pub fn Queue.locate(self, selection: Selection) -> List<Located> {
+  var found = List<Located>(), at = 0
+  for piece in @pieces() {
+    if selection.has(piece.lot.value) { found.push(Located { at, piece }) }
+    at += piece.quantity()
+  }
+
+  found
 }
 
 // Returns the pieces that make up the `amount` units at position `at`, and leaves them in place.

@@ -1,0 +1,71 @@
+// Examples of the calls that take a selection, on one small stock.
+
+import lots { Lot, Piece, Queue, Selection }
+
+fn lot(id: Int, label: Str, quantity: Int, cost: Int = 0) -> Piece {
+  Lot(id, label, quantity, [("cost", cost)]).whole()
+}
+
+// The lots with the ids 1 to 4 are called A to D.
+fn name(piece: Piece) -> Text {
+  "{["A", "B", "C", "D"][piece.lot.id - 1]}[{piece.start}..{piece.end}]"
+}
+
+fn outline(list: [Piece]) -> Text { list.map(name).join(" ") }
+
+fn places(queue: Queue, selection: Selection) -> Text {
+  queue.locate(selection).map(found => "{name(found.piece)} at {found.at}").join(", ")
+}
+
+fn holding(list: [Piece], capacity: Int = Int.max_value()) -> Queue {
+  var queue = Queue(capacity)
+  for piece in list { queue.push_back(piece) }
+  queue
+}
+
+fn stocked() -> Queue {
+  a = lot(1, "red", 6, 100)
+  b = lot(2, "blue", 4, 50)
+  holding([a.slice(0, 2), b.slice(0, 1), lot(3, "red", 5, 33), b.slice(1, 4), a.slice(2, 6)])
+}
+
+test "a label selects the pieces of every lot that has it" {
+  stock = stocked()
+  expect stock.quantity_of(:label("red")) == 11 and stock.total_of(:label("red"), "cost") == 133
+  expect places(stock, :label("red")) == "A[0..2] at 0, C[0..5] at 3, A[2..6] at 11"
+}
+
+test "the pieces of an id are located one by one, since they don't meet" {
+  stock = stocked()
+  expect stock.quantity_of(:id(2)) == 4 and stock.total_of(:id(2), "cost") == 50
+  expect places(stock, :id(2)) == "B[0..1] at 2, B[1..4] at 8"
+}
+
+test "everything is the whole queue" {
+  stock = stocked()
+  expect stock.quantity_of(:everything) == 15 and stock.total_of(:everything, "cost") == 183
+  expect places(stock, :everything)
+    == "A[0..2] at 0, B[0..1] at 2, C[0..5] at 3, B[1..4] at 8, A[2..6] at 11"
+}
+
+test "a selection that matches nothing has 0, 0 and no pieces" {
+  stock = stocked()
+  selection = each(Selection.label("Red"), :label("red "), :label("re"), :label(""), :id(4))
+  expect stock.quantity_of(selection) == 0 and stock.total_of(selection, "cost") == 0
+  expect stock.locate(selection).is_empty()
+}
+
+test "an id selects lots that differ otherwise" {
+  stock = holding([lot(1, "red", 2, 10), lot(2, "red", 1, 7), lot(1, "blue", 3, 5)])
+  expect stock.quantity_of(:id(1)) == 5 and stock.total_of(:id(1), "cost") == 15
+  expect places(stock, :id(1)) == "A[0..2] at 0, A[0..3] at 3"
+}
+
+test "a selection's sums are exact at the largest quantities and totals" {
+  most = Int.max_value()
+  cost = each(most, Int.min_value())
+  stock = holding([lot(1, "red", most - 2, cost), lot(2, "blue", 1), lot(3, "red", 1, cost)])
+  expect stock.quantity_of(:label("red")) == most - 1 and stock.quantity_of(:everything) == most
+  expect stock.total_of(:label("red"), "cost") == i128(cost) * 2
+  expect places(stock, :id(3)) == "C[0..1] at {most - 1}"
+}
