@@ -13,6 +13,7 @@ import ./pieces { is_joined, units_of, worth }
 import ./selections
 import ./tree { Tree }
 
+pub type End = tree.End
 pub type Lot = pieces.Lot
 pub type LotError = pieces.LotError
 pub type Piece = pieces.Piece
@@ -29,6 +30,9 @@ pub data OutOfRange { at: Int, amount: Int, quantity: Int }
 // A piece of `amount` units is more than the queue has `room` for.
 pub data NoRoom { amount: Int, room: Int }
 
+// The `amount` that was asked for is negative, or more than is `held` of the selection.
+pub data Shortage { amount: Int, held: Int }
+
 OutOfRange is Shown {
   fn text(self) -> Text {
     "position {@at} and amount {@amount} are out of range for a queue that holds {@quantity}"
@@ -39,6 +43,10 @@ NoRoom is Shown {
   fn text(self) -> Text {
     "a piece of {@amount} doesn't fit in the room that's left, {@room}"
   }
+}
+
+Shortage is Shown {
+  fn text(self) -> Text { "can't pick {@amount} from a selection that holds {@held}" }
 }
 
 pub type Capacity = Int where it >= 0
@@ -96,12 +104,7 @@ pub fn Queue.total(self, name: Str) -> i128 {
 
 // Returns how many units of a selection the queue holds. It visits every piece.
 pub fn Queue.quantity_of(self, selection: Selection) -> Int {
-  var held = 0
-  for piece in @pieces() {
-    if selection.has(piece.lot.value) { held += piece.quantity() }
-  }
-
-  held
+  @contents.search(selection, @quantity(), :front).found
 }
 
 // Returns the sum of a selection's shares of a total. It visits every piece.
@@ -298,6 +301,39 @@ pub fn Queue.draw_back(edit self, amount: Int) -> List<Piece> fails OutOfRange {
 
   @check_range(0, amount)
   @draw(@quantity() - amount, amount)
+}
+
+// Removes the `amount` units of a selection that are nearest one end, and returns their pieces.
+// Everything else closes up in order.
+pub fn Queue.pick(edit self, selection: Selection, amount: Int, from: End) -> List<Piece>
+    fails Shortage {
+  depth = @pick_depth(selection, amount, from)
+  at = if from == :front { 0 } else { @quantity() - depth }
+  @remove_selected(selection, at, depth)
+}
+
+// Returns how many units a pick has to go through, counting those that it passes over.
+fn Queue.pick_depth(self, selection: Selection, amount: Int, from: End) -> Int fails Shortage {
+  if amount < 0 { fail Shortage { amount, held: @quantity_of(selection) } }
+
+  search = @contents.search(selection, amount, from)
+  if search.found < amount { fail Shortage { amount, held: search.found } }
+  search.depth
+}
+
+// Removes all of a selection that's among the `amount` units at `at`, and returns its pieces.
+fn Queue.remove_selected(edit self, selection: Selection, at: Int, amount: Int) -> List<Piece> {
+  var removed = List<Piece>(), next = at
+  for piece in @contents.read(at, amount) {
+    if selection.has(piece.lot.value) {
+      _ = @contents.remove(next, piece.quantity())
+      add_joining(edit removed, piece)
+    } else {
+      next += piece.quantity()
+    }
+  }
+
+  removed
 }
 
 fn Queue.check_range(self, at: Int, amount: Int) fails OutOfRange {

@@ -185,5 +185,6 @@ expect "{OutOfRange { at: 10, amount: 3, quantity: 12 }}"
   == "position 10 and amount 3 are out of range for a queue that holds 12"
 
 expect "{NoRoom { amount: 9, room: 8 }}" == "a piece of 9 doesn't fit in the room that's left, 8"
+expect "{Shortage { amount: 12, held: 11 }}" == "can't pick 12 from a selection that holds 11"
 expect "{LotError.no_quantity(0)}" == "a lot's quantity must be at least 1, and not 0"
 expect "{LotError.repeated_total("cost")}" == "a lot can't have two totals named cost"

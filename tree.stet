@@ -6,6 +6,9 @@
 // fit in an Int.
 
 import ./pieces { Piece, Unit, continues_at, is_joined, push_keeps_joined, units_of }
+import ./selections { Selection }
+
+pub type End = front | back
 
 // A subtree's quantity and height are stored beside the pointer to it, so that searching and
 // rebalancing never load a node that's off their path.
@@ -71,6 +74,29 @@ fn Tree.collect(self, from: Int, to: Int, edit out: List<Piece>) {
   }
 
   if to > end { node.right.collect(from - end, to - end, edit out) }
+}
+
+// A search `found` this many matching units, within `depth` units of the end that it started at.
+pub data Search { found: Int, depth: Int }
+
+// Goes in from one end until it has found `wanted` units of a selection, or reaches the other end.
+// It visits only the pieces that it passes, and the nodes above them.
+pub fn Tree.search(self, selection: Selection, wanted: Int, from: End) -> Search {
+  if wanted == 0 { return Search { found: 0, depth: 0 } }
+  node = @root else return Search { found: 0, depth: 0 }
+  near = if from == :front { node.left } else { node.right }
+  far = if from == :front { node.right } else { node.left }
+  first = near.search(selection, wanted, from)
+  if first.found == wanted { return first }
+
+  missing = wanted - first.found
+  here = if selection.has(node.piece.lot.value) { node.piece.quantity() } else { 0 }
+  if here >= missing {
+    return Search { found: wanted, depth: near.quantity + missing }
+  }
+
+  rest = far.search(selection, missing - here, from)
+  Search { found: first.found + here + rest.found, depth: @quantity - far.quantity + rest.depth }
 }
 
 // Inserts a piece so that it starts at `at`. If that's inside another piece, it cuts that in two.

@@ -3,12 +3,16 @@
 // To reach large quantities, a trial has a scale: each of the model's units stands for that many of
 // the queue's. A cut is then the same fraction of its lot, so the costs don't change.
 
-import lots { Lot, Piece, Queue, sum_shares }
+import lots { End, Lot, Piece, Queue, Selection, Shortage, sum_shares }
 import random
 
-// The model's lots are numbered by their place in this list of (quantity, cost). They all have the
-// same label, and two of them differ only in their ids.
-const catalog: List<(Int, Int)> = [(7, 100), (7, 100), (4, -3), (1, 5), (12, 7)]
+// The model's lots are numbered by their place in this list of (quantity, cost). The first five
+// have the same label, and two of them differ only in their ids.
+const catalog: List<(Int, Int)> = [(7, 100), (7, 100), (4, -3), (1, 5), (12, 7), (9, 50), (2, 1)]
+
+fn label_of(lot: Int) -> Str {
+  if lot < 5 { "oil" } else { "gas" }
+}
 
 // At the last of these, a queue of 400 of the model's units is nearly as large as an Int.
 const scales: List<Int> = [1, 1_000_003, Int.max_value() / 400]
@@ -37,7 +41,27 @@ fn unit_cost(unit: Unit) -> Int {
 
 type Small = Int where 0 <= it <= 14
 type Amount = Int where -1 <= it <= 14
-type End = front | back
+
+// A selection with few enough values that it often matches something.
+type Wanted = anything | oil | gas | lot(Small)
+
+fn Wanted.selection(self) -> Selection {
+  match self {
+    :anything => :everything
+    :oil => :label("oil")
+    :gas => :label("gas")
+    :lot(n) => :id(n % catalog.size)
+  }
+}
+
+fn Wanted.has(self, unit: Unit) -> Bool {
+  match self {
+    :anything => true
+    :oil => label_of(unit.lot) == "oil"
+    :gas => label_of(unit.lot) == "gas"
+    :lot(n) => unit.lot == n % catalog.size
+  }
+}
 
 // A new lot, or one of the pieces that have come out of the queue so far.
 type Source = fresh(Small) | loose(Small)
@@ -48,6 +72,7 @@ type Step =
   | displace(End, Source)
   | draw(Amount, Amount)
   | draw_end(End, Amount)
+  | pick(Wanted, Amount, End)
 
 type Trial {
   queue: Queue,
@@ -67,12 +92,12 @@ fn Trial.expect_same(self, pieces: [Piece], units: [Unit]) {
   expect sum_shares(pieces, "cost") == units.sum(unit_cost)
 }
 
-fn Trial.pick(self, source: Source) -> (Piece, List<Unit>) {
+fn Trial.fetch(self, source: Source) -> (Piece, List<Unit>) {
   piece = match source {
     :loose(n) if @loose.size > 0 => copy @loose[@loose.size - 1 - n % @loose.size]
     :loose(n) | :fresh(n) => {
       id = n % catalog.size
-      Lot(id, "oil", catalog[id].0 * @scale, [("cost", catalog[id].1)]).whole()
+      Lot(id, label_of(id), catalog[id].0 * @scale, [("cost", catalog[id].1)]).whole()
     }
   }
 
@@ -94,7 +119,7 @@ fn Trial.went_in(edit self, at: Int, units: [Unit]) {
 }
 
 fn Trial.insert(edit self, at: Int, source: Source) {
-  (piece, units) = @pick(source)
+  (piece, units) = @fetch(source)
   if at < 0 or at > @units.size {
     expect @queue.insert(at * @scale, piece) fails lots.OutOfRange { .. }
   } else if @units.size + units.size > @capacity {
@@ -106,7 +131,7 @@ fn Trial.insert(edit self, at: Int, source: Source) {
 }
 
 fn Trial.push(edit self, end: End, source: Source) {
-  (piece, units) = @pick(source)
+  (piece, units) = @fetch(source)
   if @units.size + units.size > @capacity {
     expect push(edit @queue, end, piece) fails lots.NoRoom { .. }
   } else {
@@ -116,7 +141,7 @@ fn Trial.push(edit self, end: End, source: Source) {
 }
 
 fn Trial.displace(edit self, end: End, source: Source) {
-  (piece, units) = @pick(source)
+  (piece, units) = @fetch(source)
   excess = max(@units.size + units.size - @capacity, 0)
   if end == :front {
     @went_in(0, units)
@@ -146,11 +171,59 @@ fn Trial.draw_end(edit self, end: End, amount: Int) {
   }
 }
 
+// Takes a pick's units out of the model, one at a time, and returns them from front to back.
+fn Trial.pick_units(edit self, wanted: Wanted, amount: Int, from: End) -> List<Unit> {
+  var picked = List<Unit>()
+  for _ in 0..amount {
+    if from == :front {
+      picked.push(@units.remove(@units.find_where(unit => wanted.has(unit)) else never))
+    } else {
+      picked.insert(0, @units.remove(@units.find_last_where(unit => wanted.has(unit)) else never))
+    }
+  }
+
+  picked
+}
+
+fn Trial.pick(edit self, wanted: Wanted, amount: Int, from: End) {
+  held = @units.count(unit => wanted.has(unit))
+  if amount < 0 or amount > held {
+    expect @queue.pick(wanted.selection(), amount * @scale, from) fails Shortage {
+      amount: amount * @scale,
+      held: held * @scale,
+    }
+  } else {
+    pieces = @queue.pick(wanted.selection(), amount * @scale, from)
+    units = @pick_units(wanted, amount, from)
+    @expect_same(pieces, units)
+    @loose.append(pieces)
+  }
+}
+
+fn Trial.expect_answers(self, wanted: Wanted) {
+  units = @units.filter(unit => wanted.has(unit))
+  expect @queue.quantity_of(wanted.selection()) == units.size * @scale
+  expect @queue.total_of(wanted.selection(), "cost") == units.sum(unit_cost)
+
+  var places = List<(Int, Int, Int, Int)>(), at = 0
+  for run in runs(@units) {
+    if wanted.has(@units[at]) {
+      places.push((at * @scale, run.lot, run.start * @scale, run.end * @scale))
+    }
+
+    at += run.end - run.start
+  }
+
+  located = @queue.locate(wanted.selection())
+  expect located.map(one => (one.at, one.piece.lot.id, one.piece.start, one.piece.end)) == places
+}
+
 fn Trial.expect_agreement(self) {
   @expect_same(@queue.pieces(), @units)
   expect @queue.quantity() == @units.size * @scale
   expect @queue.room() == (@capacity - @units.size) * @scale
   expect @queue.total("cost") == @units.sum(unit_cost)
+  for wanted in [Wanted.anything, :gas, :lot(0)] { @expect_answers(wanted) }
 }
 
 fn push(edit queue: Queue, end: End, take piece: Piece) {
@@ -170,6 +243,7 @@ test "a queue agrees with a plain list of units" (size: Small, steps: List<Step>
       :displace(end, source) => trial.displace(end, source)
       :draw(at, amount) => trial.draw(at, amount)
       :draw_end(end, amount) => trial.draw_end(end, amount)
+      :pick(wanted, amount, from) => trial.pick(wanted, amount, from)
     }
 
     trial.expect_agreement()
@@ -186,4 +260,20 @@ test "it still agrees after many cuts and rejoins" {
     trial.displace(End.all[rng.below(2)], :fresh(rng.below(5)))
     trial.expect_agreement()
   }
+}
+
+fn any_wanted(edit rng: random.Rng) -> Wanted {
+  [Wanted.anything, :oil, :gas, :lot(rng.below(catalog.size))][rng.below(4)]
+}
+
+test "picks agree in a deep tree whose lots are cut up and mixed" {
+  var rng = random.new(each(1..=3)), trial = Trial(400, each(scales))
+  for _ in 0..300 {
+    trial.insert(rng.below(trial.units.size + 1), :fresh(rng.below(catalog.size)))
+    trial.insert(rng.below(trial.units.size + 1), :loose(0))
+    trial.pick(any_wanted(edit rng), rng.below(12), End.all[rng.below(2)])
+    trial.expect_agreement()
+  }
+
+  expect trial.queue.pieces().size > 64
 }

@@ -1,6 +1,6 @@
 // Examples of the calls that take a selection, on one small stock.
 
-import lots { Lot, Piece, Queue, Selection }
+import lots { End, Lot, Piece, Queue, Selection, Shortage }
 
 fn lot(id: Int, label: Str, quantity: Int, cost: Int = 0) -> Piece {
   Lot(id, label, quantity, [("cost", cost)]).whole()
@@ -68,4 +68,39 @@ test "a selection's sums are exact at the largest quantities and totals" {
   expect stock.quantity_of(:label("red")) == most - 1 and stock.quantity_of(:everything) == most
   expect stock.total_of(:label("red"), "cost") == i128(cost) * 2
   expect places(stock, :id(3)) == "C[0..1] at {most - 1}"
+}
+
+test "a pick from the front passes over other lots, which then rejoin" {
+  var stock = stocked()
+  picked = stock.pick(:label("red"), 8, from: :front)
+  expect outline(picked) == "A[0..2] C[0..5] A[2..3]"
+  expect picked.map(piece => piece.share("cost")) == [33, 33, 17]
+  expect outline(stock.pieces()) == "B[0..4] A[3..6]"
+}
+
+test "a pick from the back still returns its pieces from front to back" {
+  var stock = stocked()
+  picked = stock.pick(:label("red"), 6, from: :back)
+  expect outline(picked) == "C[3..5] A[2..6]"
+  expect picked.map(piece => piece.share("cost")) == [14, 67]
+  expect outline(stock.pieces()) == "A[0..2] B[0..1] C[0..3] B[1..4]"
+}
+
+test "the pieces that a pick brings together rejoin" {
+  var stock = stocked()
+  (from, picked) = each((End.front, "A[0..5]"), (End.back, "A[1..6]"))
+  expect outline(stock.pick(:id(1), 5, from)) == picked
+}
+
+test "a pick of more than its selection holds, or of less than nothing, is a shortage" {
+  var stock = stocked()
+  amount = each(12, -1, Int.max_value(), Int.min_value())
+  expect stock.pick(:label("red"), amount, each(End.all)) fails Shortage { amount, held: 11 }
+  expect stock.pieces() == stocked().pieces()
+}
+
+test "a pick of 0 returns nothing and cuts nothing" {
+  var stock = stocked()
+  expect stock.pick(:label(each("green", "red")), 0, each(End.all)).is_empty()
+  expect stock.pieces() == stocked().pieces()
 }
