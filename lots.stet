@@ -312,6 +312,11 @@ pub fn Queue.pick(edit self, selection: Selection, amount: Int, from: End) -> Li
   @remove_selected(selection, at, depth)
 }
 
+// Removes all of a selection, and returns its pieces as a pick would. It visits every piece.
+pub fn Queue.recall(edit self, selection: Selection) -> List<Piece> {
+  @remove_selected(selection, 0, @quantity())
+}
+
 // Returns how many units a pick has to go through, counting those that it passes over.
 fn Queue.pick_depth(self, selection: Selection, amount: Int, from: End) -> Int fails Shortage {
   if amount < 0 { fail Shortage { amount, held: @quantity_of(selection) } }

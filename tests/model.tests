@@ -73,6 +73,7 @@ type Step =
   | draw(Amount, Amount)
   | draw_end(End, Amount)
   | pick(Wanted, Amount, End)
+  | recall(Wanted)
 
 type Trial {
   queue: Queue,
@@ -200,6 +201,13 @@ fn Trial.pick(edit self, wanted: Wanted, amount: Int, from: End) {
   }
 }
 
+fn Trial.recall(edit self, wanted: Wanted) {
+  pieces = @queue.recall(wanted.selection())
+  @expect_same(pieces, @units.filter(unit => wanted.has(unit)))
+  @units.retain(unit => not wanted.has(unit))
+  @loose.append(pieces)
+}
+
 fn Trial.expect_answers(self, wanted: Wanted) {
   units = @units.filter(unit => wanted.has(unit))
   expect @queue.quantity_of(wanted.selection()) == units.size * @scale
@@ -244,6 +252,7 @@ test "a queue agrees with a plain list of units" (size: Small, steps: List<Step>
       :draw(at, amount) => trial.draw(at, amount)
       :draw_end(end, amount) => trial.draw_end(end, amount)
       :pick(wanted, amount, from) => trial.pick(wanted, amount, from)
+      :recall(wanted) => trial.recall(wanted)
     }
 
     trial.expect_agreement()

@@ -104,3 +104,17 @@ test "a pick of 0 returns nothing and cuts nothing" {
   expect stock.pick(:label(each("green", "red")), 0, each(End.all)).is_empty()
   expect stock.pieces() == stocked().pieces()
 }
+
+test "a recall returns all of a lot as one piece, and then finds nothing" {
+  var stock = stocked()
+  expect outline(stock.recall(:id(1))) == "A[0..6]"
+  expect outline(stock.pieces()) == "B[0..1] C[0..5] B[1..4]"
+  expect stock.recall(:id(1)).is_empty()
+  expect outline(stock.pieces()) == "B[0..1] C[0..5] B[1..4]"
+}
+
+test "a recall returns both copies of units that were pushed twice" {
+  a = lot(1, "red", 6)
+  var stock = holding([a.slice(0, 2), a.slice(0, 2), lot(2, "blue", 1), a.slice(2, 6)])
+  expect outline(stock.recall(:id(1))) == "A[0..2] A[0..6]"
+}
