@@ -21,13 +21,16 @@ pub type Selection = selections.Selection
 pub type Total = pieces.Total
 pub type Unit = pieces.Unit  // Only claims use this.
 
+// What a move takes from its source: whatever the call of that name would, given these arguments.
+pub type Portion = pick(selection: Selection, amount: Int, from: End) | draw(at: Int, amount: Int)
+
 // A piece that starts at position `at` in a queue.
 pub data Located { at: Int, piece: Piece }
 
 // The `amount` units at position `at` aren't all among the `quantity` that the queue holds.
 pub data OutOfRange { at: Int, amount: Int, quantity: Int }
 
-// A piece of `amount` units is more than the queue has `room` for.
+// A piece or a move of `amount` units is more than the queue has `room` for.
 pub data NoRoom { amount: Int, room: Int }
 
 // The `amount` that was asked for is negative, or more than is `held` of the selection.
@@ -339,6 +342,41 @@ fn Queue.remove_selected(edit self, selection: Selection, at: Int, amount: Int) 
   }
 
   removed
+}
+
+// Moves a portion to one end of `target`, as one block in the same order, and returns its pieces.
+// If this queue can't supply it, that's the failure, even if it doesn't fit either.
+pub fn Queue.move(edit self, portion: Portion, edit target: Queue, to: End) -> List<Piece>
+    fails Shortage | OutOfRange | NoRoom {
+  if portion.amount() > target.room() {
+    @check_portion(portion)
+    fail NoRoom { amount: portion.amount(), room: target.room() }
+  }
+
+  moved = @remove_portion(portion)
+  target.contents.insert_all(if to == :front { 0 } else { target.quantity() }, moved)
+  moved
+}
+
+fn Portion.amount(self) -> Int {
+  match self {
+    :pick(_, amount, _) | :draw(_, amount) => amount
+  }
+}
+
+fn Queue.remove_portion(edit self, portion: Portion) -> List<Piece> fails Shortage | OutOfRange {
+  match portion {
+    :pick(selection, amount, from) => @pick(selection, amount, from)
+    :draw(at, amount) => @draw(at, amount)
+  }
+}
+
+// Fails just as `remove_portion` would.
+fn Queue.check_portion(self, portion: Portion) fails Shortage | OutOfRange {
+  match portion {
+    :pick(selection, amount, from) => _ = @pick_depth(selection, amount, from)
+    :draw(at, amount) => @check_range(at, amount)
+  }
 }
 
 fn Queue.check_range(self, at: Int, amount: Int) fails OutOfRange {

@@ -112,6 +112,15 @@ pub fn Tree.insert(edit self, at: Int, take piece: Piece) {
   @rejoin(end)
 }
 
+// Inserts several pieces in their order, so that the first starts at `at`.
+pub fn Tree.insert_all(edit self, at: Int, block: [Piece]) {
+  var next = at
+  for piece in block {
+    @insert(next, piece)
+    next += piece.quantity()
+  }
+}
+
 // Removes the `amount` units at `at`, and returns their pieces.
 pub fn Tree.remove(edit self, at: Int, amount: Int) -> List<Piece> {
   proved require @is_valid(), 0 <= at <= at + amount <= @quantity

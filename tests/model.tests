@@ -3,7 +3,7 @@
 // To reach large quantities, a trial has a scale: each of the model's units stands for that many of
 // the queue's. A cut is then the same fraction of its lot, so the costs don't change.
 
-import lots { End, Lot, Piece, Queue, Selection, Shortage, sum_shares }
+import lots { End, Lot, Piece, Portion, Queue, Selection, Shortage, sum_shares }
 import random
 
 // The model's lots are numbered by their place in this list of (quantity, cost). The first five
@@ -285,4 +285,84 @@ test "picks agree in a deep tree whose lots are cut up and mixed" {
   }
 
   expect trial.queue.pieces().size > 64
+}
+
+// What a move asks for, in the model's units.
+type Order = pick(Wanted, Amount, End) | draw(Amount, Amount)
+
+fn Order.portion(self, scale: Int) -> Portion {
+  match self {
+    :pick(wanted, amount, from) => :pick(wanted.selection(), amount * scale, from)
+    :draw(at, amount) => :draw(at * scale, amount * scale)
+  }
+}
+
+// Takes an order's units out of the model, or fails as the source should.
+fn Trial.order_units(edit self, order: Order) -> List<Unit> {
+  match order {
+    :pick(wanted, amount, from) => {
+      held = @units.count(unit => wanted.has(unit))
+      if not (0 <= amount <= held) {
+        fail Shortage { amount: amount * @scale, held: held * @scale }
+      }
+
+      @pick_units(wanted, amount, from)
+    }
+    :draw(at, amount) => {
+      if not (0 <= at <= at + amount <= @units.size) {
+        quantity = @units.size * @scale
+        fail lots.OutOfRange { at: at * @scale, amount: amount * @scale, quantity }
+      }
+
+      List.filled_by(amount, _ => @units.remove(at))
+    }
+  }
+}
+
+// Makes a plain move in the two models, or fails as the move should.
+fn Trial.move_units(edit self, order: Order, edit target: Trial, to: End) -> List<Unit> {
+  before = copy @units
+  units = @order_units(order)
+  room = target.capacity - target.units.size
+  if units.size > room {
+    @units = before
+    fail lots.NoRoom { amount: units.size * @scale, room: room * @scale }
+  }
+
+  target.went_in(if to == :front { 0 } else { target.units.size }, units)
+  units
+}
+
+// A failure's text gives its kind and all of its figures.
+fn refusal<E: Shown>(call: fn() fails E) -> Text? {
+  call() catch e { return "{e}" }
+  none
+}
+
+fn Trial.move(edit self, order: Order, edit target: Trial, to: End) {
+  portion = order.portion(@scale)
+  units = @move_units(order, edit target, to) catch e {
+    expect refusal(() => { _ = @queue.move(portion, edit target.queue, to) }) == "{e}"
+    return
+  }
+
+  @expect_same(@queue.move(portion, edit target.queue, to), units)
+}
+
+type Transfer = deliver(Amount, Source) | plain(Order, End) | turn_around
+
+test "moves between two queues agree with two lists of units" (size: Small, steps: List<Transfer>) {
+  scale = each(scales)
+  var source = Trial(400, scale), target = Trial(size * size / 4, scale)
+  for id in 0..catalog.size { source.insert(3 * id, :fresh(id)) }
+  for step in steps {
+    match step {
+      :deliver(at, piece) => source.insert(at, piece)
+      :plain(order, to) => source.move(order, edit target, to)
+      :turn_around => swap(edit source, edit target)
+    }
+
+    source.expect_agreement()
+    target.expect_agreement()
+  }
 }

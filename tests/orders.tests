@@ -1,6 +1,6 @@
-// Examples of the calls that take a selection, on one small stock.
+// Examples of questions, picks, recalls and moves, mostly on one small stock.
 
-import lots { End, Lot, Piece, Queue, Selection, Shortage }
+import lots { End, Lot, NoRoom, OutOfRange, Piece, Portion, Queue, Selection, Shortage }
 
 fn lot(id: Int, label: Str, quantity: Int, cost: Int = 0) -> Piece {
   Lot(id, label, quantity, [("cost", cost)]).whole()
@@ -117,4 +117,50 @@ test "a recall returns both copies of units that were pushed twice" {
   a = lot(1, "red", 6)
   var stock = holding([a.slice(0, 2), a.slice(0, 2), lot(2, "blue", 1), a.slice(2, 6)])
   expect outline(stock.recall(:id(1))) == "A[0..2] A[0..6]"
+}
+
+fn oldest_red(amount: Int) -> Portion { :pick(:label("red"), amount, :front) }
+
+test "what's moved to either end of a target rejoins there" {
+  var stock = stocked(), target = Queue(6)
+  expect outline(stock.move(:draw(11, 4), edit target, to: :back)) == "A[2..6]"
+  expect outline(stock.move(:pick(:id(1), 2, :front), edit target, to: :front)) == "A[0..2]"
+  expect outline(target.pieces()) == "A[0..6]"
+  expect outline(stock.pieces()) == "B[0..1] C[0..5] B[1..4]"
+}
+
+test "a move keeps its order, whichever ends are used" {
+  var stock = stocked(), target = holding([lot(4, "green", 3, 10)])
+  (from, block) = each((End.front, "A[0..2] C[0..4]"), (End.back, "C[3..5] A[2..6]"))
+  (to, held) = each((End.front, "{block} D[0..3]"), (End.back, "D[0..3] {block}"))
+  expect outline(stock.move(:pick(:label("red"), 6, from), edit target, to)) == block
+  expect outline(target.pieces()) == held
+}
+
+test "a move is refused whole, for the source's reason before the target's" {
+  var stock = stocked(), target = Queue(7)
+  to = each(End.all)
+  expect stock.move(oldest_red(8), edit target, to) fails NoRoom { amount: 8, room: 7 }
+  expect stock.move(:draw(7, 8), edit target, to) fails NoRoom { amount: 8, room: 7 }
+  expect stock.move(oldest_red(12), edit target, to) fails Shortage { amount: 12, held: 11 }
+  expect stock.move(oldest_red(-1), edit target, to) fails Shortage { amount: -1, held: 11 }
+  expect stock.move(:draw(10, 8), edit target, to) fails OutOfRange {
+    at: 10,
+    amount: 8,
+    quantity: 15,
+  }
+
+  expect stock.move(:draw(16, 0), edit target, to) fails OutOfRange {
+    at: 16,
+    amount: 0,
+    quantity: 15,
+  }
+
+  expect stock.pieces() == stocked().pieces() and target.quantity() == 0
+}
+
+test "a move of 0 fits a full target, and cuts nothing" {
+  var stock = stocked(), target = holding([lot(4, "green", 3)], capacity: 3)
+  expect stock.move(each(oldest_red(0), :draw(1, 0)), edit target, each(End.all)).is_empty()
+  expect stock.pieces() == stocked().pieces() and outline(target.pieces()) == "D[0..3]"
 }
