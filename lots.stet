@@ -24,6 +24,10 @@ pub type Unit = pieces.Unit  // Only claims use this.
 // What a move takes from its source: whatever the call of that name would, given these arguments.
 pub type Portion = pick(selection: Selection, amount: Int, from: End) | draw(at: Int, amount: Int)
 
+// The pieces that a displacing move took from its source, and those that it forced out of its
+// target. Units that passed straight through are in both.
+pub data Moved { taken: List<Piece>, displaced: List<Piece> }
+
 // A piece that starts at position `at` in a queue.
 pub data Located { at: Int, piece: Piece }
 
@@ -356,6 +360,34 @@ pub fn Queue.move(edit self, portion: Portion, edit target: Queue, to: End) -> L
   moved = @remove_portion(portion)
   target.contents.insert_all(if to == :front { 0 } else { target.quantity() }, moved)
   moved
+}
+
+// Like `move`, but forces whatever doesn't fit out of the target's other end. If the portion is
+// larger than the target's capacity, some of its own units pass straight through.
+pub fn Queue.move_displacing(edit self, portion: Portion, edit target: Queue, to: End) -> Moved
+    fails Shortage | OutOfRange {
+  taken = @remove_portion(portion)
+  displaced = match to {
+    :front => target.push_all_front_displacing(taken)
+    :back => target.push_all_back_displacing(taken)
+  }
+
+  Moved { taken, displaced }
+}
+
+fn Queue.push_all_back_displacing(edit self, block: [Piece]) -> List<Piece> {
+  var displaced = Tree()
+  for piece in block {
+    displaced.insert_all(displaced.quantity, @push_back_displacing(piece))
+  }
+
+  displaced.read(0, displaced.quantity)
+}
+
+fn Queue.push_all_front_displacing(edit self, block: [Piece]) -> List<Piece> {
+  var displaced = Tree()  // Unlike a list, it can grow at the front without shifting the rest.
+  for piece in reverse block { displaced.insert_all(0, @push_front_displacing(piece)) }
+  displaced.read(0, displaced.quantity)
 }
 
 fn Portion.amount(self) -> Int {

@@ -349,7 +349,25 @@ fn Trial.move(edit self, order: Order, edit target: Trial, to: End) {
   @expect_same(@queue.move(portion, edit target.queue, to), units)
 }
 
-type Transfer = deliver(Amount, Source) | plain(Order, End) | turn_around
+fn Trial.move_displacing(edit self, order: Order, edit target: Trial, to: End) {
+  portion = order.portion(@scale)
+  units = @order_units(order) catch e {
+    expect refusal(() => { _ = @queue.move_displacing(portion, edit target.queue, to) }) == "{e}"
+    return
+  }
+
+  moved = @queue.move_displacing(portion, edit target.queue, to)
+  @expect_same(moved.taken, units)
+  target.went_in(if to == :front { 0 } else { target.units.size }, units)
+  excess = max(target.units.size - target.capacity, 0)
+  target.came_out(
+    moved.displaced,
+    if to == :front { target.units.size - excess } else { 0 },
+    excess,
+  )
+}
+
+type Transfer = deliver(Amount, Source) | plain(Order, End) | displacing(Order, End) | turn_around
 
 test "moves between two queues agree with two lists of units" (size: Small, steps: List<Transfer>) {
   scale = each(scales)
@@ -359,7 +377,31 @@ test "moves between two queues agree with two lists of units" (size: Small, step
     match step {
       :deliver(at, piece) => source.insert(at, piece)
       :plain(order, to) => source.move(order, edit target, to)
+      :displacing(order, to) => source.move_displacing(order, edit target, to)
       :turn_around => swap(edit source, edit target)
+    }
+
+    source.expect_agreement()
+    target.expect_agreement()
+  }
+}
+
+test "moves still agree after many trips there and back" {
+  scale = each(scales)
+  var rng = random.new(1), source = Trial(400, scale), target = Trial(each(5, 60), scale)
+  for _ in 0..500 {
+    source.insert(rng.below(source.units.size + 1), :fresh(rng.below(catalog.size)))
+    order: Order = if rng.below(2) == 0 {
+      :pick(any_wanted(edit rng), rng.below(15), End.all[rng.below(2)])
+    } else {
+      :draw(rng.below(15), rng.below(15))
+    }
+
+    to = End.all[rng.below(2)]
+    match rng.below(3) {
+      0 => source.move(order, edit target, to)
+      1 => source.move_displacing(order, edit target, to)
+      else => target.move_displacing(order, edit source, to)
     }
 
     source.expect_agreement()

@@ -164,3 +164,52 @@ test "a move of 0 fits a full target, and cuts nothing" {
   expect stock.move(each(oldest_red(0), :draw(1, 0)), edit target, each(End.all)).is_empty()
   expect stock.pieces() == stocked().pieces() and outline(target.pieces()) == "D[0..3]"
 }
+
+test "a displacing move forces out the target's other end, and then its own units" {
+  var stock = stocked(), target = holding([lot(4, "green", 3, 10)], capacity: 5)
+  (to, displaced, held) = each(
+    (End.back, "D[0..3] A[0..2] C[0..1]", "C[1..5] A[2..3]"),
+    (End.front, "C[3..5] A[2..3] D[0..3]", "A[0..2] C[0..3]"),
+  )
+
+  moved = stock.move_displacing(oldest_red(8), edit target, to)
+  expect outline(moved.taken) == "A[0..2] C[0..5] A[2..3]"
+  expect outline(stock.pieces()) == "B[0..4] A[3..6]"
+  expect outline(moved.displaced) == displaced and outline(target.pieces()) == held
+}
+
+test "a displacing move that's refused, or is of 0, forces nothing out" {
+  var stock = stocked(), target = holding([lot(4, "green", 3)], capacity: 3)
+  to = each(End.all)
+  expect stock.move_displacing(oldest_red(12), edit target, to) fails Shortage {
+    amount: 12,
+    held: 11,
+  }
+
+  expect stock.move_displacing(:draw(10, 8), edit target, to) fails OutOfRange {
+    at: 10,
+    amount: 8,
+    quantity: 15,
+  }
+
+  moved = stock.move_displacing(oldest_red(0), edit target, to)
+  expect moved.taken.is_empty() and moved.displaced.is_empty()
+  expect stock.pieces() == stocked().pieces() and outline(target.pieces()) == "D[0..3]"
+}
+
+test "a target with no capacity passes a whole move through" {
+  var stock = stocked(), target = Queue(0)
+  moved = stock.move_displacing(:draw(0, 15), edit target, each(End.all))
+  expect moved.taken == stocked().pieces() and moved.displaced == moved.taken
+  expect stock.quantity() == 0 and target.quantity() == 0
+}
+
+test "the largest move displaces the largest contents" {
+  most = Int.max_value()
+  block = [lot(1, "red", most - 1), lot(3, "red", 1)]
+  var stock = holding(block), target = holding([lot(4, "green", most)])
+  to = each(End.all)
+  expect stock.move(oldest_red(most), edit target, to) fails NoRoom { amount: most, room: 0 }
+  moved = stock.move_displacing(oldest_red(most), edit target, to)
+  expect moved.displaced == [lot(4, "green", most)] and target.pieces() == block
+}
