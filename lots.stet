@@ -9,8 +9,8 @@ pub module
 must only panic explicitly
 must terminate
 
-import ./pieces { is_joined, units_of, worth }
-import ./selections
+import ./pieces { is_joined, units_around, units_of, worth }
+import ./selections { all_or_none, selects_by_piece, selects_in_parts }
 import ./tree { Tree }
 
 pub type End = tree.End
@@ -30,6 +30,12 @@ pub data Moved { taken: List<Piece>, displaced: List<Piece> }
 
 // A piece that starts at position `at` in a queue.
 pub data Located { at: Int, piece: Piece }
+
+pub spec fn Located.end(self) -> Int { @at + @piece.units().size }
+
+pub spec fn Located.lies_in(self, units: [Unit]) -> Bool {
+  0 <= @at and @end() <= units.size and units[@at..@end()] == @piece.units()
+}
 
 // The `amount` units at position `at` aren't all among the `quantity` that the queue holds.
 pub data OutOfRange { at: Int, amount: Int, quantity: Int }
@@ -111,18 +117,39 @@ pub fn Queue.total(self, name: Str) -> i128 {
 
 // Returns how many units of a selection the queue holds. It visits every piece.
 pub fn Queue.quantity_of(self, selection: Selection) -> Int {
+  claim result == selection.among(@units()).size
+  claim never panics except ["deep recursion"]
+
   @contents.search(selection, @quantity(), :front).found
 }
 
 // Returns the sum of a selection's shares of a total. It visits every piece.
 pub fn Queue.total_of(self, selection: Selection, name: Str) -> i128 {
+  claim result == worth(selection.among(@units()), name)
+  claim never panics except ["deep recursion"]
+
+  proof selects_by_piece(selection, @pieces())
   sum_shares(@pieces().filter(piece => selection.has(piece.lot.value)), name)
 }
 
 // Returns each piece of a selection with its position, from front to back. It visits every piece.
 pub fn Queue.locate(self, selection: Selection) -> List<Located> {
+  claim result.map(one => one.piece)
+    == @pieces().filter(piece => selection.matches(piece.lot.value))
+  claim every one in result { one.lies_in(@units()) }
+  claim every i in 1..result.size { result[i - 1].end() <= result[i].at }
+  claim never panics except ["deep recursion"]
+
+  list = @pieces()
   var found = List<Located>(), at = 0
-  for piece in @pieces() {
+  for done, piece in list {
+    invariant at == units_of(list[..done]).size
+    invariant found.map(one => one.piece)
+      == list[..done].filter(other => selection.matches(other.lot.value))
+    invariant every one in found { one.lies_in(@units()) and one.end() <= at }
+    invariant every i in 1..found.size { found[i - 1].end() <= found[i].at }
+
+    proof units_around(list, done)
     if selection.has(piece.lot.value) { found.push(Located { at, piece }) }
     at += piece.quantity()
   }

@@ -219,6 +219,15 @@ pub proof fn push_keeps_joined(list: [Piece], piece: Piece) {
     == (is_joined(list) and not continues_at(units_of(list) + piece.units(), units_of(list).size))
 }
 
+// One piece's units lie between those of the pieces before it and after it.
+pub proof fn units_around(list: [Piece], at: Int) {
+  require 0 <= at < list.size
+
+  claim units_of(list[..at + 1]) == units_of(list[..at]) + list[at].units()
+  claim units_of(list[at..]) == list[at].units() + units_of(list[at + 1..])
+  claim units_of(list) == units_of(list[..at]) + list[at].units() + units_of(list[at + 1..])
+}
+
 proof fn shares_telescope(lot: Lot, start: Int, end: Int, name: Str) {
   require start <= end
   decreases end - start

@@ -1,14 +1,62 @@
 // Which of a queue's pieces a call is about.
 
-import ./pieces { Lot }
+import ./pieces { Lot, Piece, Unit, units_of }
 
 // An id selects every lot that has it, even lots that differ otherwise.
 pub type Selection = everything | label(Text) | id(Int)
 
 pub fn Selection.has(self, lot: Lot) -> Bool {
+  claim result == @matches(lot)
+  claim never panics
+
   match self {
     :everything => true
     :label(label) => lot.label == label
     :id(id) => lot.id == id
+  }
+}
+
+// The rest is only for the claims, and isn't compiled.
+
+pub spec fn Selection.matches(self, lot: Lot) -> Bool {
+  self is :everything
+    or (self is :label(label) and label == lot.label)
+    or (self is :id(id) and id == lot.id)
+}
+
+// The units that are in the selection, in their order.
+pub spec fn Selection.among(self, units: [Unit]) -> [Unit] {
+  units.filter(unit => @matches(unit.lot))
+}
+
+// The units that aren't in the selection, in their order.
+pub spec fn Selection.others(self, units: [Unit]) -> [Unit] {
+  units.filter(unit => not @matches(unit.lot))
+}
+
+// A piece is either wholly in a selection or wholly out of it.
+pub proof fn all_or_none(selection: Selection, piece: Piece) {
+  claim if selection.matches(piece.lot.value) {
+    selection.among(piece.units()) == piece.units() and selection.others(piece.units()) == []
+  } else {
+    selection.among(piece.units()) == [] and selection.others(piece.units()) == piece.units()
+  }
+}
+
+pub proof fn selects_in_parts(selection: Selection, first: [Unit], second: [Unit]) {
+  claim selection.among(first + second) == selection.among(first) + selection.among(second)
+  claim selection.others(first + second) == selection.others(first) + selection.others(second)
+}
+
+// Selecting whole pieces is the same as selecting their units.
+pub proof fn selects_by_piece(selection: Selection, list: [Piece]) {
+  decreases list.size
+  claim units_of(list.filter(piece => selection.has(piece.lot.value)))
+    == selection.among(units_of(list))
+
+  if list.last() is some(last) {
+    all_or_none(selection, last)
+    selects_by_piece(selection, list[..list.size - 1])
+    selects_in_parts(selection, units_of(list[..list.size - 1]), last.units())
   }
 }

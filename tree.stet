@@ -6,7 +6,7 @@
 // fit in an Int.
 
 import ./pieces { Piece, Unit, continues_at, is_joined, push_keeps_joined, units_of }
-import ./selections { Selection }
+import ./selections { Selection, all_or_none, selects_in_parts }
 
 pub type End = front | back
 
@@ -82,20 +82,37 @@ pub data Search { found: Int, depth: Int }
 // Goes in from one end until it has found `wanted` units of a selection, or reaches the other end.
 // It visits only the pieces that it passes, and the nodes above them.
 pub fn Tree.search(self, selection: Selection, wanted: Int, from: End) -> Search {
+  proved require @is_valid(), wanted >= 0
+  claim result.found == min(wanted, selection.among(@units()).size)
+  claim 0 <= result.found <= result.depth <= @quantity
+  claim selection.among(from.nearest(@units(), result.depth)).size == result.found
+
   if wanted == 0 { return Search { found: 0, depth: 0 } }
   node = @root else return Search { found: 0, depth: 0 }
   near = if from == :front { node.left } else { node.right }
   far = if from == :front { node.right } else { node.left }
+  proof all_or_none(selection, node.piece)
   first = near.search(selection, wanted, from)
   if first.found == wanted { return first }
 
   missing = wanted - first.found
   here = if selection.has(node.piece.lot.value) { node.piece.quantity() } else { 0 }
   if here >= missing {
+    spec part = from.nearest(node.piece.units(), missing)
+    prove selection.among(part) == part
+    prove from.nearest(@units(), near.quantity + missing) == from.adding(near.units(), part)
     return Search { found: wanted, depth: near.quantity + missing }
   }
 
   rest = far.search(selection, missing - here, from)
+  spec reached = from.nearest(far.units(), rest.depth)
+  prove from.nearest(@units(), @quantity - far.quantity + rest.depth)
+    == if from == :front {
+      near.units() + node.piece.units() + reached
+    } else {
+      reached + node.piece.units() + near.units()
+    }
+
   Search { found: first.found + here + rest.found, depth: @quantity - far.quantity + rest.depth }
 }
 
@@ -384,6 +401,18 @@ fn tree_of(take node: Box<Node>) -> Tree {
 }
 
 // The rest is only for the claims, and isn't compiled.
+
+// The `count` units that are nearest this end, from front to back.
+pub spec fn End.nearest(self, units: [Unit], count: Int) -> [Unit] {
+  require 0 <= count <= units.size
+
+  if self == :front { units[..count] } else { units[units.size - count..] }
+}
+
+// The `units`, with a `block` added at this end.
+pub spec fn End.adding(self, block: [Unit], units: [Unit]) -> [Unit] {
+  if self == :front { block + units } else { units + block }
+}
 
 pub spec fn Tree.units(self) -> [Unit] {
   node = @root else return []
