@@ -341,13 +341,43 @@ pub fn Queue.draw_back(edit self, amount: Int) -> List<Piece> fails OutOfRange {
 // Everything else closes up in order.
 pub fn Queue.pick(edit self, selection: Selection, amount: Int, from: End) -> List<Piece>
     fails Shortage {
+  spec before = (old self).units()
+  spec held = selection.among(before)
+
+  claim succeeds == (0 <= amount <= held.size)
+  claim if succeeds { units_of(result).size == amount and is_joined(result) }
+  claim if succeeds { is_pick(selection, from, before, units_of(result), @units()) }
+  claim if fails { identical(self, old self) }
+  claim if fails Shortage(e) { e.amount == amount and e.held == held.size }
+  claim never panics except ["deep recursion"]
+
   depth = @pick_depth(selection, amount, from)
   at = if from == :front { 0 } else { @quantity() - depth }
   @remove_selected(selection, at, depth)
 }
 
+// Whether all of the selection within some depth of one end was `taken`, and all else was `left`,
+// both in their old order.
+pub spec fn is_pick(
+  selection: Selection,
+  from: End,
+  before: [Unit],
+  taken: [Unit],
+  left: [Unit],
+) -> Bool {
+  any depth in 0..=before.size {
+    reached = from.nearest(before, depth)
+    taken == selection.among(reached)
+      and left == from.adding(selection.others(reached), from.beyond(before, depth))
+  }
+}
+
 // Removes all of a selection, and returns its pieces as a pick would. It visits every piece.
 pub fn Queue.recall(edit self, selection: Selection) -> List<Piece> {
+  claim units_of(result) == selection.among((old self).units()) and is_joined(result)
+  claim @units() == selection.others((old self).units())
+  claim never panics except ["deep recursion"]
+
   @remove_selected(selection, 0, @quantity())
 }
 
@@ -362,8 +392,24 @@ fn Queue.pick_depth(self, selection: Selection, amount: Int, from: End) -> Int f
 
 // Removes all of a selection that's among the `amount` units at `at`, and returns its pieces.
 fn Queue.remove_selected(edit self, selection: Selection, at: Int, amount: Int) -> List<Piece> {
+  spec before = (old self).units()
+
+  proved require 0 <= at <= at + amount <= @quantity()
+  claim units_of(result) == selection.among(before[at..at + amount]) and is_joined(result)
+  claim @units() == before[..at] + selection.others(before[at..at + amount]) + before[at + amount..]
+
+  stretch = @contents.read(at, amount)
   var removed = List<Piece>(), next = at
-  for piece in @contents.read(at, amount) {
+  for done, piece in stretch {
+    spec kept = before[..at] + selection.others(units_of(stretch[..done]))
+
+    invariant units_of(removed) == selection.among(units_of(stretch[..done])) and is_joined(removed)
+    invariant @units() == kept + units_of(stretch[done..]) + before[at + amount..]
+    invariant next == kept.size
+
+    proof units_around(stretch, done)
+    proof all_or_none(selection, piece)
+    proof selects_in_parts(selection, units_of(stretch[..done]), piece.units())
     if selection.has(piece.lot.value) {
       _ = @contents.remove(next, piece.quantity())
       add_joining(edit removed, piece)
