@@ -425,6 +425,29 @@ fn Queue.remove_selected(edit self, selection: Selection, at: Int, amount: Int) 
 // If this queue can't supply it, that's the failure, even if it doesn't fit either.
 pub fn Queue.move(edit self, portion: Portion, edit target: Queue, to: End) -> List<Piece>
     fails Shortage | OutOfRange | NoRoom {
+  spec before = (old self).units()
+  spec room = (old target).room()
+
+  claim succeeds == (portion.is_within(before) and portion.amount() <= room)
+  claim if succeeds {
+    units_of(result).size == portion.amount() and is_joined(result)
+  }
+
+  claim if succeeds { portion.divides(before, units_of(result), @units()) }
+  claim if succeeds {
+    target.units() == to.adding(units_of(result), (old target).units())
+  }
+
+  claim target.capacity == old target.capacity
+  claim if fails { identical(self, old self) and identical(target, old target) }
+  claim if fails Shortage(e) { portion.is_short(before, e) }
+  claim if fails OutOfRange(e) { portion.is_out_of_range(before, e) }
+  claim if fails NoRoom(e) {
+    portion.is_within(before) and e.amount == portion.amount() and e.room == room
+  }
+
+  claim never panics except ["deep recursion"]
+
   if portion.amount() > target.room() {
     @check_portion(portion)
     fail NoRoom { amount: portion.amount(), room: target.room() }
@@ -439,6 +462,25 @@ pub fn Queue.move(edit self, portion: Portion, edit target: Queue, to: End) -> L
 // larger than the target's capacity, some of its own units pass straight through.
 pub fn Queue.move_displacing(edit self, portion: Portion, edit target: Queue, to: End) -> Moved
     fails Shortage | OutOfRange {
+  spec before = (old self).units()
+
+  claim succeeds == portion.is_within(before)
+  claim if succeeds { portion.divides(before, units_of(result.taken), @units()) }
+  claim if succeeds { is_joined(result.taken) and is_joined(result.displaced) }
+
+  // The target keeps as much as it can, at the end where the block went in.
+  claim if succeeds {
+    all = to.adding(units_of(result.taken), (old target).units())
+    to.adding(target.units(), units_of(result.displaced)) == all
+      and target.quantity() == min(all.size, target.capacity)
+  }
+
+  claim target.capacity == old target.capacity
+  claim if fails { identical(self, old self) and identical(target, old target) }
+  claim if fails Shortage(e) { portion.is_short(before, e) }
+  claim if fails OutOfRange(e) { portion.is_out_of_range(before, e) }
+  claim never panics except ["deep recursion"]
+
   taken = @remove_portion(portion)
   displaced = match to {
     :front => target.push_all_front_displacing(taken)
@@ -449,8 +491,19 @@ pub fn Queue.move_displacing(edit self, portion: Portion, edit target: Queue, to
 }
 
 fn Queue.push_all_back_displacing(edit self, block: [Piece]) -> List<Piece> {
+  spec before = (old self).units()
+
+  proved require units_of(block).size <= Int.max_value()
+  claim units_of(result) + @units() == before + units_of(block) and is_joined(result)
+  claim @quantity() == min(before.size + units_of(block).size, @capacity)
+
   var displaced = Tree()
-  for piece in block {
+  for done, piece in block {
+    invariant displaced.is_valid() and displaced.is_joined()
+    invariant displaced.units() + @units() == before + units_of(block[..done])
+    invariant @quantity() == min(before.size + units_of(block[..done]).size, @capacity)
+
+    proof units_around(block, done)
     displaced.insert_all(displaced.quantity, @push_back_displacing(piece))
   }
 
@@ -458,8 +511,22 @@ fn Queue.push_all_back_displacing(edit self, block: [Piece]) -> List<Piece> {
 }
 
 fn Queue.push_all_front_displacing(edit self, block: [Piece]) -> List<Piece> {
+  spec before = (old self).units()
+
+  proved require units_of(block).size <= Int.max_value()
+  claim @units() + units_of(result) == units_of(block) + before and is_joined(result)
+  claim @quantity() == min(before.size + units_of(block).size, @capacity)
+
   var displaced = Tree()  // Unlike a list, it can grow at the front without shifting the rest.
-  for piece in reverse block { displaced.insert_all(0, @push_front_displacing(piece)) }
+  for at, piece in reverse block {
+    invariant displaced.is_valid() and displaced.is_joined()
+    invariant @units() + displaced.units() == units_of(block[at..]) + before
+    invariant @quantity() == min(before.size + units_of(block[at..]).size, @capacity)
+
+    proof units_around(block, at)
+    displaced.insert_all(0, @push_front_displacing(piece))
+  }
+
   displaced.read(0, displaced.quantity)
 }
 
@@ -502,4 +569,40 @@ pub fn sum_shares(list: [Piece], name: Str) -> i128 {
   var sum = i128(0)
   for piece in list { sum += piece.share(name) }
   sum
+}
+
+// The rest is only for the claims about moves, and isn't compiled.
+
+// Whether a queue of these units can supply the portion.
+pub spec fn Portion.is_within(self, units: [Unit]) -> Bool {
+  match self {
+    :pick(selection, amount, _) => 0 <= amount <= selection.among(units).size
+    :draw(at, amount) => 0 <= at <= at + amount <= units.size
+  }
+}
+
+// Whether just this portion was `taken`, and all else was `left`.
+pub spec fn Portion.divides(self, before: [Unit], taken: [Unit], left: [Unit]) -> Bool {
+  if not @is_within(before) { return false }
+  match self {
+    :pick(selection, amount, from) =>
+      taken.size == amount and is_pick(selection, from, before, taken, left)
+    :draw(at, amount) =>
+      taken == before[at..at + amount] and left == before[..at] + before[at + amount..]
+  }
+}
+
+pub spec fn Portion.is_short(self, units: [Unit], refusal: Shortage) -> Bool {
+  not @is_within(units)
+    and self is :pick(selection, amount, _)
+    and refusal.amount == amount
+    and refusal.held == selection.among(units).size
+}
+
+pub spec fn Portion.is_out_of_range(self, units: [Unit], refusal: OutOfRange) -> Bool {
+  not @is_within(units)
+    and self is :draw(at, amount)
+    and refusal.at == at
+    and refusal.amount == amount
+    and refusal.quantity == units.size
 }

@@ -1,6 +1,6 @@
 // Laws about several calls. This file is only here for its proofs, and users can't import it.
 
-import ./lots { End, Queue, Selection, is_pick, sum_shares }
+import ./lots { End, Portion, Queue, Selection, is_pick, sum_shares }
 import ./pieces { Lot, Piece, Unit, continues_at, is_joined, units_of, worth }
 
 // Two lists that hold the same units carry the same totals, however they're cut up and shuffled.
@@ -135,6 +135,92 @@ pub fn pick_takes_the_nearest(
   picked = queue.pick(selection, amount, from)
   proof picks_divide(selection, from, before, units_of(picked), queue.units())
   picked
+}
+
+// After a plain move, the two queues hold exactly the units and totals that they held before.
+pub fn move_conserves(
+  edit source: Queue,
+  portion: Portion,
+  edit target: Queue,
+  to: End,
+  name: Str,
+) {
+  claim is_permutation(source.units() + target.units(), (old source).units() + (old target).units())
+  claim source.total(name) + target.total(name)
+    == (old source).total(name) + (old target).total(name)
+
+  moved = source.move(portion, edit target, to)
+  proof portions_lose_nothing(portion, (old source).units(), units_of(moved), source.units(), name)
+  proof adding_loses_nothing(to, units_of(moved), (old target).units(), name)
+}
+
+// So do the two queues and what was forced out, after a displacing move.
+pub fn displacing_move_conserves(
+  edit source: Queue,
+  portion: Portion,
+  edit target: Queue,
+  to: End,
+  name: Str,
+) -> List<Piece> {
+  claim if succeeds {
+    is_permutation(
+      source.units() + target.units() + units_of(result),
+      (old source).units() + (old target).units(),
+    )
+  }
+
+  claim if succeeds {
+    source.total(name) + target.total(name) + sum_shares(result, name)
+      == (old source).total(name) + (old target).total(name)
+  }
+
+  moved = source.move_displacing(portion, edit target, to)
+  spec taken = units_of(moved.taken)
+  spec displaced = units_of(moved.displaced)
+  proof portions_lose_nothing(portion, (old source).units(), taken, source.units(), name)
+  proof adding_loses_nothing(to, taken, (old target).units(), name)
+  proof adding_loses_nothing(to, target.units(), displaced, name)
+  moved.displaced
+}
+
+proof fn adding_loses_nothing(to: End, block: [Unit], units: [Unit], name: Str) {
+  claim is_permutation(to.adding(block, units), block + units)
+  claim worth(to.adding(block, units), name) == worth(block, name) + worth(units, name)
+}
+
+proof fn portions_lose_nothing(
+  portion: Portion,
+  before: [Unit],
+  taken: [Unit],
+  left: [Unit],
+  name: Str,
+) {
+  require portion.divides(before, taken, left)
+
+  claim is_permutation(taken + left, before)
+  claim worth(taken, name) + worth(left, name) == worth(before, name)
+
+  match portion {
+    :pick(selection, _, from) => {
+      picks_divide(selection, from, before, taken, left)
+      selections_lose_nothing(selection, before)
+      selections_lose_nothing(selection, left)
+    }
+    :draw(at, amount) => { prove before == before[..at] + taken + before[at + amount..] }
+  }
+
+  prove is_permutation(taken + left, before)
+  worth_adds_up(taken, left, name)
+}
+
+proof fn selections_lose_nothing(selection: Selection, units: [Unit]) {
+  claim is_permutation(selection.among(units) + selection.others(units), units)
+
+  permutation_partition(
+    units,
+    unit => selection.matches(unit.lot),
+    unit => not selection.matches(unit.lot),
+  )
 }
 
 proof fn picks_divide(

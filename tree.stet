@@ -5,7 +5,7 @@
 // Positions count units from the front. Callers check them, and check that the quantity will still
 // fit in an Int.
 
-import ./pieces { Piece, Unit, continues_at, is_joined, push_keeps_joined, units_of }
+import ./pieces { Piece, Unit, continues_at, is_joined, push_keeps_joined, units_around, units_of }
 import ./selections { Selection, all_or_none, selects_in_parts }
 
 pub type End = front | back
@@ -131,8 +131,20 @@ pub fn Tree.insert(edit self, at: Int, take piece: Piece) {
 
 // Inserts several pieces in their order, so that the first starts at `at`.
 pub fn Tree.insert_all(edit self, at: Int, block: [Piece]) {
+  spec before = (old self).units()
+
+  proved require @is_valid(), 0 <= at <= @quantity
+  proved require @quantity + units_of(block).size <= Int.max_value()
+  claim @is_valid() and @units() == before[..at] + units_of(block) + before[at..]
+  claim if (old self).is_joined() { @is_joined() }
+
   var next = at
-  for piece in block {
+  for done, piece in block {
+    invariant @is_valid() and @units() == before[..at] + units_of(block[..done]) + before[at..]
+    invariant if (old self).is_joined() { @is_joined() }
+    invariant next == at + units_of(block[..done]).size
+
+    proof units_around(block, done)
     @insert(next, piece)
     next += piece.quantity()
   }
