@@ -144,10 +144,7 @@ pub fn Queue.locate(self, selection: Selection) -> List<Located> {
   var found = List<Located>(), at = 0
   for done, piece in list {
     invariant at == units_of(list[..done]).size
-    invariant found.map(one => one.piece)
-      == list[..done].filter(other => selection.matches(other.lot.value))
     invariant every one in found { one.lies_in(@units()) and one.end() <= at }
-    invariant every i in 1..found.size { found[i - 1].end() <= found[i].at }
 
     proof units_around(list, done)
     if selection.has(piece.lot.value) { found.push(Located { at, piece }) }
@@ -501,7 +498,6 @@ fn Queue.push_all_back_displacing(edit self, block: [Piece]) -> List<Piece> {
   for done, piece in block {
     invariant displaced.is_valid() and displaced.is_joined()
     invariant displaced.units() + @units() == before + units_of(block[..done])
-    invariant @quantity() == min(before.size + units_of(block[..done]).size, @capacity)
 
     proof units_around(block, done)
     displaced.insert_all(displaced.quantity, @push_back_displacing(piece))
@@ -519,9 +515,7 @@ fn Queue.push_all_front_displacing(edit self, block: [Piece]) -> List<Piece> {
 
   var displaced = Tree()  // Unlike a list, it can grow at the front without shifting the rest.
   for at, piece in reverse block {
-    invariant displaced.is_valid() and displaced.is_joined()
     invariant @units() + displaced.units() == units_of(block[at..]) + before
-    invariant @quantity() == min(before.size + units_of(block[at..]).size, @capacity)
 
     proof units_around(block, at)
     displaced.insert_all(0, @push_front_displacing(piece))

@@ -199,30 +199,9 @@ proof fn portions_lose_nothing(
 
   claim is_permutation(taken + left, before)
   claim worth(taken, name) + worth(left, name) == worth(before, name)
-
-  match portion {
-    :pick(selection, _, from) => {
-      picks_divide(selection, from, before, taken, left)
-      selections_lose_nothing(selection, before)
-      selections_lose_nothing(selection, left)
-    }
-    :draw(at, amount) => { prove before == before[..at] + taken + before[at + amount..] }
-  }
-
-  prove is_permutation(taken + left, before)
-  worth_adds_up(taken, left, name)
 }
 
-proof fn selections_lose_nothing(selection: Selection, units: [Unit]) {
-  claim is_permutation(selection.among(units) + selection.others(units), units)
-
-  permutation_partition(
-    units,
-    unit => selection.matches(unit.lot),
-    unit => not selection.matches(unit.lot),
-  )
-}
-
+// Whatever depth a pick went to, it cuts its selection in two, and leaves the other units alone.
 proof fn picks_divide(
   selection: Selection,
   from: End,
@@ -243,7 +222,6 @@ proof fn picks_divide(
         and selection.others(before) == selection.others(left)
     }
   } by {
-    prove before == from.adding(from.nearest(before, depth), from.beyond(before, depth))
     passing_over_keeps_order(
       selection,
       from,

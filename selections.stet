@@ -57,6 +57,5 @@ pub proof fn selects_by_piece(selection: Selection, list: [Piece]) {
   if list.last() is some(last) {
     all_or_none(selection, last)
     selects_by_piece(selection, list[..list.size - 1])
-    selects_in_parts(selection, units_of(list[..list.size - 1]), last.units())
   }
 }

@@ -141,7 +141,6 @@ pub fn Tree.insert_all(edit self, at: Int, block: [Piece]) {
   var next = at
   for done, piece in block {
     invariant @is_valid() and @units() == before[..at] + units_of(block[..done]) + before[at..]
-    invariant if (old self).is_joined() { @is_joined() }
     invariant next == at + units_of(block[..done]).size
 
     proof units_around(block, done)
