@@ -525,6 +525,10 @@ fn Queue.push_all_front_displacing(edit self, block: [Piece]) -> List<Piece> {
 }
 
 fn Portion.amount(self) -> Int {
+  // The claims of `move` call this too, so they wouldn't notice a slip in it.
+  claim if self is :pick(_, amount, _) { result == amount }
+  claim if self is :draw(_, amount) { result == amount }
+
   match self {
     :pick(_, amount, _) | :draw(_, amount) => amount
   }
