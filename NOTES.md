@@ -26,11 +26,4 @@ None.
 - A queue with a capacity of 0 passes every displacing push or move straight through.
 - When `draw_front` or `draw_back` is refused, its `OutOfRange` has `at: 0`.
 - An `insert` that's out of range fails with `OutOfRange`, which has `amount: 0`, even if the piece doesn't fit either.
-- A selection is everything, one label or one lot id. An id selects every lot that has it, even lots that differ otherwise.
-- I can ask how much of a selection a queue holds, what that carries of a total, and where each of its pieces lies. If nothing matches, the answers are 0, 0 and no pieces.
-- A pick returns its pieces from front to back, rejoined, and the rest closes up in order. An amount that's negative, or more than the selection holds, is a shortage, which gives the amount and how much is held.
-- A recall removes all of a selection, returns it as a pick would, and never fails.
-- A move takes what a pick or a draw would, and adds it to either end of another queue, as one block in the same order. It returns what left the source.
-- A plain move is refused unless all of it fits, with the whole amount and the target's room. A displacing move forces just what doesn't fit out of the target's other end, moved units included, and returns that separately.
-- If the source would refuse the pick or the draw, a move is refused in that way, even if the target lacks room too.
-- A pick or a move that succeeds takes time only for the pieces that it passes over, takes or forces out. A question, a recall or a refused call may go through the whole queue.
+- A move's `NoRoom` is printed as a push's is, so it says "a piece of 8" even if the block has several.

@@ -60,9 +60,47 @@ A position or an amount that's negative or goes past the end fails with `OutOfRa
 
 In a queue of n pieces, a call takes O(log n) time for each piece that it adds or returns, whatever their quantities. `total` visits every piece. Working out a share, or rejoining two pieces, also goes through the lot's totals, which adds about 1 µs for each thousand. With a million lots, a push took about 0.3 µs, a small draw from the front 0.1 µs, and one from a random position 2 µs (test/million_lots.stet).
 
+## Picks, recalls and moves
+A `Selection` is `:everything`, `:label(text)` or `:id(number)`. Labels are compared exactly, and an id selects every lot that has it, even lots that differ otherwise. An `End` is `:front` or `:back`.
+
+```stet
+import local/lots { Lot, Queue, sum_shares }
+
+fn main() {
+  var stock = Queue(), truck = Queue(capacity: 100)
+  stock.push_back(Lot(16, "grade A", 50, [("cents", 500)]).whole())
+  stock.push_back(Lot(17, "grade B", 30, [("cents", 210)]).whole())
+  stock.push_back(Lot(18, "grade A", 90, [("cents", 990)]).whole())
+
+  // Load the oldest 80 of grade A, or fail and load nothing.
+  loaded = stock.move(:pick(:label("grade A"), 80, :front), edit truck, to: :back)
+  Console.print("{loaded} costs {sum_shares(loaded, "cents")}")
+  Console.print("{stock.recall(:id(17))} is recalled")
+}
+```
+```text
+[grade A #16 [0..50], grade A #18 [0..30]] costs 830
+[grade B #17 [0..30]] is recalled
+```
+
+| Call | What it does |
+|-|-|
+| `quantity_of(selection)`, `total_of(selection, name)` | Says how much of the selection the queue holds, and what that carries of a total, as an i128. Both are 0 if nothing matches. |
+| `locate(selection)` | Returns a `Located { at, piece }` for each of its pieces, from front to back. |
+| `pick(selection, amount, from)` | Removes that many matching units, the nearest to the end `from`, and returns their pieces. It passes over other units, and cuts a piece if it has to. The rest closes up in order. |
+| `recall(selection)` | Removes all of it, and returns it as a pick would. It never fails. |
+| `move(portion, edit target, to)` | Moves a portion to the end `to` of another queue, and returns its pieces. Unless all of it fits, it fails with `NoRoom`, which has the whole amount and the target's room. |
+| `move_displacing(portion, edit target, to)` | The same, but forces what doesn't fit out of the target's other end. It returns `Moved { taken, displaced }`, which are what left the source and what was forced out. |
+
+A `Portion` is `:pick(selection, amount, from)` or `:draw(at, amount)`, and stands for what that call would take. It arrives as one block, in the same front-to-back order whichever ends are used. If it's larger than the target's capacity, a displacing move passes some of it straight through, and those units are in both lists.
+
+A pick whose amount is negative, or more than the selection holds, fails with `Shortage { amount, held }`. If the source would refuse the pick or the draw, a move fails in the same way, even if the target lacks room too. A move that fails changes neither queue.
+
+A pick or a move that succeeds takes O(log n) time for each piece that it takes or forces out, and less for each that it passes over. There's no index, so each pick passes over those again. A question, a recall or a refused call may visit every piece. With a million lots, a small move from near an end took about 1 µs, and a question, a recall of a tenth or a pick of the farthest lot took 30 to 130 ms (test/million_orders.stet).
+
 ## What to watch for
 - **Give each delivery its own id.** Two that match in id, label, quantity and totals are the same lot, and their pieces rejoin. A lot that's rebuilt with its totals in another order, as a database might return them, doesn't rejoin the original.
-- **A queue accepts units that it already holds.** Pushing a piece twice, or pushing what `peek` or `pieces` returned, silently doubles its units and its cost.
+- **A queue accepts units that it already holds.** Pushing a piece twice, or pushing what `peek`, `pieces` or `locate` returned, silently doubles its units and its cost.
 - **A misspelled total is silently 0,** such as `"Cost"` for `"cost"`.
 - **Each total is rounded on its own,** so a piece's shares of `net` and `tax` may not add up to its share of `gross`. Store just the parts, and add up their shares.
 - **A plain push never makes room.** For a pipeline, use a displacing one.
@@ -70,11 +108,15 @@ In a queue of n pieces, a call takes O(log n) time for each piece that it adds o
 
 ## What's proved
 - No unit is lost, made up or reordered. Each push, insert, draw and peek adds or returns exactly the units that it should, with their true lots and offsets, and leaves the rest in order. So pieces that weren't adjacent in the same lot are never joined.
-- Neighbors that can rejoin always do. In a queue, and in every list that it returns, no piece starts where the one before it ended in the same lot. So the same units always come as the same pieces, whatever cuts were made along the way, and inserting a piece and drawing it out again leaves the pieces as they were (proved.stet).
+- Neighbors that can rejoin always do. In a queue, and in every list of pieces that it returns, no piece starts where the one before it ended in the same lot. So the same units always come as the same pieces, whatever cuts were made along the way, and inserting a piece and drawing it out again leaves the pieces as they were (proved.stet).
 - A lot's `totals` are just the ones that it was given, once each and in their order. `total` returns the one with that name, or 0 if there's none.
 - However a lot is cut up, its pieces' shares add up to exactly its totals. A draw, an insert or a displacing push changes the queue's total by exactly what goes in and comes out (proved.stet).
 - A share depends only on the lot and the offsets, and is less than 1 from its exact proportion. Many small draws cost what one draw of the same stretch would.
-- A queue never holds more than its capacity. A displacing push forces out no more than it has to, and returns all of it.
+- `quantity_of` and `total_of` count exactly the selection's units. `locate` lists just the queue's matching pieces, in order, each at a position where its units lie.
+- A pick takes exactly the amount asked for, only from its selection, and never leaves a matching unit that's nearer its end than one that it took. A recall takes all of its selection. Both leave everything else in order.
+- A move takes just what that pick or draw would, returns it, and adds it to the chosen end of the target in the same order. If it's refused, neither queue changes, and the source's reason comes before the target's.
+- After a move, the two queues and what was forced out hold exactly the units and totals that the two queues held before (proved.stet).
+- A queue never holds more than its capacity. A displacing push or move forces out no more than it has to, and returns all of it.
 - A call on a queue fails exactly when it's out of range or doesn't fit, and then it changes nothing. Each failure, a `LotError` too, names a true cause and holds the right figures.
 - Every call ends, and none overflows or panics, unless you give `slice` or `split` a bad range, or `Queue` a negative capacity. Those three are checked at run time.
 - The tree that holds the pieces stays balanced, and is never more than 126 levels deep.
@@ -85,6 +127,6 @@ No proof covers running out of memory or stack, though the recursion only follow
 
 ## What's only tested
 - The text that a failure or a piece is printed as.
-- That a push, insert, draw or peek doesn't visit every piece (test/million_lots.stet). The times above are only measured.
+- That a push, insert, draw or peek doesn't visit every piece (test/million_lots.stet), and that a pick or a move doesn't visit those beyond its reach (test/million_orders.stet). The times above are only measured.
 
 Beside the proofs, tests/model.tests checks every call on a queue against a plain list of units, with quantities from 1 to nearly the largest Int.
