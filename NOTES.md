@@ -1,7 +1,7 @@
 # Notes
 
 ## Open questions
-None.
+- **What should a capacity below the stock that's held do?** The ticket lets a capacity go lower, even to 0, and keeps the stock as it is, but rule 5 says that a container never holds more than its capacity. So here it's refused as a bad figure, and the caller has to draw or move the excess first. That also goes for putting an old capacity back after the stock has outgrown it. The alternatives are a second call that forces the excess out of a chosen end, or giving up rule 5 and letting a queue be overfull.
 
 ## What must always hold
 1. No unit is lost, made up or moved out of order. A draw gives me exactly the stretch that I asked for, and each piece names its true lot and offsets.
@@ -13,6 +13,8 @@ None.
 7. A pick takes exactly the amount that I asked for, only from its selection, and never leaves a matching unit that's nearer its end than one that it took.
 8. A move happens whole or not at all. If it's refused, neither queue changes.
 9. After a move, the two queues and what was forced out hold exactly the units and totals that the two queues held before.
+10. After a change of capacity, every call answers just as it would on a queue that was made with the new capacity and holds the same pieces.
+11. No other call changes a queue's capacity.
 
 ## Other rules
 - The caller gives each lot an id. Two lots are the same if their ids, labels and quantities match, and they have the same totals in the same order.
@@ -20,10 +22,12 @@ None.
 - A total that a lot doesn't have is 0.
 - Each total is rounded on its own, even if it's the sum of others in the lot.
 - The caller chooses whether a push displaces. A plain one refuses what doesn't fit.
-- A bad range for `slice` or `split`, or a negative capacity, panics. A queue's own calls fail instead.
+- A bad range for `slice` or `split`, or a negative capacity for a new queue, panics. A queue's own calls fail instead.
 - A label or a total's name is any text, even an empty one, and is compared exactly.
 - A draw, a peek, a pick or a move of 0 returns no pieces, and cuts nothing. A move of 0 fits a full target.
 - A queue with a capacity of 0 passes every displacing push or move straight through.
 - When `draw_front` or `draw_back` is refused, its `OutOfRange` has `at: 0`.
 - An `insert` that's out of range fails with `OutOfRange`, which has `amount: 0`, even if the piece doesn't fit either.
 - A move's `NoRoom` is printed as a push's is, so it says "a piece of 8" even if the block has several.
+- Setting a capacity returns the one before it, applies at once, and leaves the stock as it is. It takes no longer on a million lots than on ten.
+- A capacity can be set to any figure from the quantity that's held up to the largest Int. Any other is refused, with the figure that was asked for and the quantity that's held.
