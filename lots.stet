@@ -46,6 +46,9 @@ pub data NoRoom { amount: Int, room: Int }
 // The `amount` that was asked for is negative, or more than is `held` of the selection.
 pub data Shortage { amount: Int, held: Int }
 
+// The `capacity` that was asked for is negative, or less than the `quantity` that the queue holds.
+pub data BadCapacity { capacity: Int, quantity: Int }
+
 OutOfRange is Shown {
   fn text(self) -> Text {
     "position {@at} and amount {@amount} are out of range for a queue that holds {@quantity}"
@@ -62,6 +65,12 @@ Shortage is Shown {
   fn text(self) -> Text { "can't pick {@amount} from a selection that holds {@held}" }
 }
 
+BadCapacity is Shown {
+  fn text(self) -> Text {
+    "can't set a capacity of {@capacity} on a queue that holds {@quantity}"
+  }
+}
+
 pub type Capacity = Int where it >= 0
 
 // A sequence of pieces. A position is the number of units between it and the front.
@@ -69,7 +78,7 @@ pub type Queue { pub readonly capacity: Capacity, contents: Tree }
   claim @contents.is_valid()
   claim @contents.is_joined()  // Neighbors that can rejoin always have.
   claim @contents.quantity <= @capacity
-  claim every method { @capacity == old @capacity }
+  claim every method except [set_capacity] { @capacity == old @capacity }
 
 // The claims describe a queue by the units that it holds, from front to back.
 pub spec fn Queue.units(self) -> [Unit] { @contents.units() }
@@ -96,6 +105,22 @@ pub fn Queue.room(self) -> Int {
   claim never panics
 
   @capacity - @quantity()
+}
+
+// Changes the capacity, and returns the one that it had before. It never forces anything out, so
+// it refuses a figure that's less than what the queue holds.
+pub fn Queue.set_capacity(edit self, capacity: Int) -> Capacity fails BadCapacity {
+  spec before = (old self).units()
+
+  claim succeeds == (capacity >= before.size)
+  claim if succeeds { @capacity == capacity and result == old @capacity }
+  claim @units() == before and @pieces() == (old self).pieces()
+  claim if fails { identical(self, old self) }
+  claim if fails BadCapacity(e) { e.capacity == capacity and e.quantity == before.size }
+  claim never panics
+
+  if capacity < @quantity() { fail BadCapacity { capacity, quantity: @quantity() } }
+  replace(edit @capacity, capacity)
 }
 
 // Returns all the pieces, from front to back.

@@ -186,5 +186,9 @@ expect "{OutOfRange { at: 10, amount: 3, quantity: 12 }}"
 
 expect "{NoRoom { amount: 9, room: 8 }}" == "a piece of 9 doesn't fit in the room that's left, 8"
 expect "{Shortage { amount: 12, held: 11 }}" == "can't pick 12 from a selection that holds 11"
+
+expect "{BadCapacity { capacity: 9, quantity: 10 }}"
+  == "can't set a capacity of 9 on a queue that holds 10"
+
 expect "{LotError.no_quantity(0)}" == "a lot's quantity must be at least 1, and not 0"
 expect "{LotError.repeated_total("cost")}" == "a lot can't have two totals named cost"
