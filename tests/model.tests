@@ -74,6 +74,7 @@ type Step =
   | draw_end(End, Amount)
   | pick(Wanted, Amount, End)
   | recall(Wanted)
+  | leave_room(Amount)
 
 type Trial {
   queue: Queue,
@@ -208,6 +209,22 @@ fn Trial.recall(edit self, wanted: Wanted) {
   @loose.append(pieces)
 }
 
+// Changes the capacity so that there's this much room. Generated amounts then fall on both sides of
+// what the queue holds, however much that is.
+fn Trial.leave_room(edit self, room: Int) {
+  held = @units.size
+  capacity = min(held + room, 400)  // No more would fit in an Int at the largest scale.
+  if room < 0 {
+    expect @queue.set_capacity(capacity * @scale) fails lots.BadCapacity {
+      capacity: capacity * @scale,
+      quantity: held * @scale,
+    }
+  } else {
+    expect @queue.set_capacity(capacity * @scale) == @capacity * @scale
+    @capacity = capacity
+  }
+}
+
 fn Trial.expect_answers(self, wanted: Wanted) {
   units = @units.filter(unit => wanted.has(unit))
   expect @queue.quantity_of(wanted.selection()) == units.size * @scale
@@ -229,6 +246,7 @@ fn Trial.expect_answers(self, wanted: Wanted) {
 fn Trial.expect_agreement(self) {
   @expect_same(@queue.pieces(), @units)
   expect @queue.quantity() == @units.size * @scale
+  expect @queue.capacity == @capacity * @scale
   expect @queue.room() == (@capacity - @units.size) * @scale
   expect @queue.total("cost") == @units.sum(unit_cost)
   for wanted in [Wanted.anything, :gas, :lot(0)] { @expect_answers(wanted) }
@@ -253,6 +271,7 @@ test "a queue agrees with a plain list of units" (size: Small, steps: List<Step>
       :draw_end(end, amount) => trial.draw_end(end, amount)
       :pick(wanted, amount, from) => trial.pick(wanted, amount, from)
       :recall(wanted) => trial.recall(wanted)
+      :leave_room(room) => trial.leave_room(room)
     }
 
     trial.expect_agreement()
@@ -367,7 +386,12 @@ fn Trial.move_displacing(edit self, order: Order, edit target: Trial, to: End) {
   )
 }
 
-type Transfer = deliver(Amount, Source) | plain(Order, End) | displacing(Order, End) | turn_around
+type Transfer =
+  | deliver(Amount, Source)
+  | plain(Order, End)
+  | displacing(Order, End)
+  | leave_room(Amount)
+  | turn_around
 
 test "moves between two queues agree with two lists of units" (size: Small, steps: List<Transfer>) {
   scale = each(scales)
@@ -378,6 +402,7 @@ test "moves between two queues agree with two lists of units" (size: Small, step
       :deliver(at, piece) => source.insert(at, piece)
       :plain(order, to) => source.move(order, edit target, to)
       :displacing(order, to) => source.move_displacing(order, edit target, to)
+      :leave_room(room) => target.leave_room(room)
       :turn_around => swap(edit source, edit target)
     }
 
@@ -402,6 +427,29 @@ test "moves still agree after many trips there and back" {
       0 => source.move(order, edit target, to)
       1 => source.move_displacing(order, edit target, to)
       else => target.move_displacing(order, edit source, to)
+    }
+
+    source.expect_agreement()
+    target.expect_agreement()
+  }
+}
+
+test "pushes and moves still agree while the capacity keeps changing" {
+  scale = each(scales)
+  var rng = random.new(1), source = Trial(60, scale), target = Trial(0, scale)
+  for _ in 0..500 {
+    source.displace(:back, :fresh(rng.below(catalog.size)))
+    target.leave_room(rng.below(13) - 3)
+    piece: Source = :fresh(rng.below(catalog.size))
+    order: Order = :pick(any_wanted(edit rng), rng.below(15), End.all[rng.below(2)])
+    end = End.all[rng.below(2)]
+    match rng.below(6) {
+      0 => target.insert(rng.below(target.units.size + 1), piece)
+      1 => target.push(end, piece)
+      2 => target.displace(end, piece)
+      3 => source.move(order, edit target, end)
+      4 => source.move_displacing(order, edit target, end)
+      else => target.draw_end(end, rng.below(target.units.size + 1))
     }
 
     source.expect_agreement()
