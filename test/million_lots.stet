@@ -29,6 +29,16 @@ fn main() -> u8 {
     if id % 2 == 0 { queue.push_back(fresh(id)) } else { queue.push_front(fresh(id)) }
   })
 
+  time("raise the capacity, and put it back", turn => {
+    usual = queue.set_capacity(Int.max_value() - turn)
+    _ = queue.set_capacity(usual)
+  })
+
+  time("refuse a capacity below the stock", turn => {
+    _ = queue.set_capacity(turn) catch _ { return }
+    panic("a capacity of {turn} wasn't refused")
+  })
+
   time("push a new lot at the back, displacing another", id => {
     paid += sum_shares(queue.push_back_displacing(fresh(count + id)), "cost")
   })
