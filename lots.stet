@@ -163,6 +163,7 @@ pub fn Queue.total_of(self, selection: Selection, name: Str) -> i128 {
 pub fn Queue.locate(self, selection: Selection) -> List<Located> {
   claim result.map(one => one.piece)
     == @pieces().filter(piece => selection.matches(piece.lot.value))
+  claim result.map(one => one.at) == selection.positions(@pieces())
   claim every one in result { one.lies_in(@units()) }
   claim every i in 1..result.size { result[i - 1].end() <= result[i].at }
   claim never panics except ["deep recursion"]
@@ -171,6 +172,7 @@ pub fn Queue.locate(self, selection: Selection) -> List<Located> {
   var found = List<Located>(), at = 0
   for done, piece in list {
     invariant at == units_of(list[..done]).size
+    invariant found.map(one => one.at) == selection.positions(list[..done])
     invariant every one in found { one.lies_in(@units()) and one.end() <= at }
 
     proof units_around(list, done)

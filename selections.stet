@@ -34,6 +34,13 @@ pub spec fn Selection.others(self, units: [Unit]) -> [Unit] {
   units.filter(unit => not @matches(unit.lot))
 }
 
+// For each piece that's in the selection, how many units come before it in the list.
+pub spec fn Selection.positions(self, list: [Piece]) -> [Int] {
+  last = list.last() else return []
+  earlier = list[..list.size - 1]
+  @positions(earlier) + if @matches(last.lot.value) { [units_of(earlier).size] } else { [] }
+}
+
 // A piece is either wholly in a selection or wholly out of it.
 pub proof fn all_or_none(selection: Selection, piece: Piece) {
   claim if selection.matches(piece.lot.value) {
