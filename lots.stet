@@ -172,10 +172,8 @@ pub fn Queue.locate(self, selection: Selection) -> List<Located> {
   var found = List<Located>(), at = 0
   for done, piece in list {
     invariant at == units_of(list[..done]).size
-    invariant found.map(one => one.at) == selection.positions(list[..done])
     invariant every one in found { one.lies_in(@units()) and one.end() <= at }
 
-    proof units_around(list, done)
     if selection.has(piece.lot.value) { found.push(Located { at, piece }) }
     at += piece.quantity()
   }

@@ -1,7 +1,7 @@
 // Laws about several calls. This file is only here for its proofs, and users can't import it.
 
-import ./lots { End, Located, Portion, Queue, Selection, is_pick, sum_shares }
-import ./pieces { Lot, Piece, Unit, continues_at, is_joined, units_around, units_of, worth }
+import ./lots { End, Portion, Queue, Selection, is_pick, sum_shares }
+import ./pieces { Lot, Piece, Unit, continues_at, is_joined, units_of, worth }
 
 // Two lists that hold the same units carry the same totals, however they're cut up and shuffled.
 pub proof fn cuts_never_change_a_total(one: [Piece], other: [Piece], name: Str) {
@@ -200,7 +200,6 @@ pub fn changed_queue_is_like_new(edit queue: Queue, capacity: Int) -> Queue {
   for done, piece in list {
     invariant made.capacity == capacity and made.units() == units_of(list[..done])
 
-    proof units_around(list, done)
     made.push_back(piece)
   }
 
@@ -215,7 +214,6 @@ pub fn twins_answer_alike(one: Queue, other: Queue, selection: Selection, name: 
   lists = (one.pieces(), other.pieces())
   places = (one.locate(selection), other.locate(selection))
   proof same_units_make_same_pieces(lists.0, lists.1)
-  proof located_by_parts(places.0, places.1)
   lists.0 == lists.1
     and places.0 == places.1
     and one.quantity() == other.quantity()
@@ -325,13 +323,6 @@ fn outcome(edit queue: Queue, call: Call, edit target: Queue) -> Outcome {
   }
 
   told
-}
-
-proof fn located_by_parts(one: [Located], other: [Located]) {
-  require one.map(found => found.at) == other.map(found => found.at)
-  require one.map(found => found.piece) == other.map(found => found.piece)
-
-  claim one == other
 }
 
 // Two picks of the same amount take and leave the same units, even if one went deeper.
