@@ -29,5 +29,3 @@
 - When `draw_front` or `draw_back` is refused, its `OutOfRange` has `at: 0`.
 - An `insert` that's out of range fails with `OutOfRange`, which has `amount: 0`, even if the piece doesn't fit either.
 - A move's `NoRoom` is printed as a push's is, so it says "a piece of 8" even if the block has several.
-- Setting a capacity returns the one before it, applies at once, and leaves the stock as it is. It takes no longer on a million lots than on ten.
-- A capacity can be set to any figure from the quantity that's held up to the largest Int. Any other is refused, with the figure that was asked for and the quantity that's held.

@@ -54,11 +54,12 @@ A position is a number of units from the front. Every list of pieces is in order
 | `draw(at, amount)`, `draw_front(amount)`, `draw_back(amount)` | Removes that amount, and returns its pieces. |
 | `peek(at, amount)`, `pieces()` | Returns pieces without removing them. If you push those, their units and shares count twice. |
 | `quantity()`, `room()`, `capacity` | Says how much it holds, has room for and can hold. |
+| `set_capacity(capacity)` | Changes the capacity at once, and returns the one that it had before. The stock stays as it is. |
 | `total(name)` | Adds up a total over all that it holds. |
 
-A position or an amount that's negative or goes past the end fails with `OutOfRange`. A call that fails changes nothing.
+A position or an amount that's negative or goes past the end fails with `OutOfRange`. `set_capacity` accepts any figure from the quantity that the queue holds up to the largest Int. Any other, including a negative one, fails with `BadCapacity { capacity, quantity }`, which are the figure that was asked for and what the queue holds. A call that fails changes nothing.
 
-In a queue of n pieces, a call takes O(log n) time for each piece that it adds or returns, whatever their quantities. `total` visits every piece. Working out a share, or rejoining two pieces, also goes through the lot's totals, which adds about 1 µs for each thousand. With a million lots, a push took about 0.3 µs, a small draw from the front 0.1 µs, and one from a random position 2 µs (test/million_lots.stet).
+In a queue of n pieces, a call takes O(log n) time for each piece that it adds or returns, whatever their quantities. `total` visits every piece, and `set_capacity` visits none. Working out a share, or rejoining two pieces, also goes through the lot's totals, which adds about 1 µs for each thousand. With a million lots, a push took about 0.3 µs, a small draw from the front 0.1 µs, and one from a random position 2 µs (test/million_lots.stet).
 
 ## Picks, recalls and moves
 A `Selection` is `:everything`, `:label(text)` or `:id(number)`. Labels are compared exactly, and an id selects every lot that has it, even lots that differ otherwise. An `End` is `:front` or `:back`.
@@ -104,6 +105,7 @@ A pick or a move that succeeds takes O(log n) time for each piece that it takes 
 - **A misspelled total is silently 0,** such as `"Cost"` for `"cost"`.
 - **Each total is rounded on its own,** so a piece's shares of `net` and `tax` may not add up to its share of `gross`. Store just the parts, and add up their shares.
 - **A plain push never makes room.** For a pipeline, use a displacing one.
+- **Nor does `set_capacity`.** To go below what the queue holds, draw or move the excess first. So putting an old capacity back fails if the stock has outgrown it.
 - **`slice`, `split` and `Queue` panic** on a bad range or a negative capacity, even on a `split` at either end of a piece. Check a user's numbers first.
 
 ## What's proved
@@ -112,12 +114,14 @@ A pick or a move that succeeds takes O(log n) time for each piece that it takes 
 - A lot's `totals` are just the ones that it was given, once each and in their order. `total` returns the one with that name, or 0 if there's none.
 - However a lot is cut up, its pieces' shares add up to exactly its totals. A draw, an insert or a displacing push changes the queue's total by exactly what goes in and comes out (proved.stet).
 - A share depends only on the lot and the offsets, and is less than 1 from its exact proportion. Many small draws cost what one draw of the same stretch would.
-- `quantity_of` and `total_of` count exactly the selection's units. `locate` lists just the queue's matching pieces, in order, each at a position where its units lie.
+- `quantity_of` and `total_of` count exactly the selection's units. `locate` lists just the queue's matching pieces, in order, each at the position where it starts.
 - A pick takes exactly the amount asked for, only from its selection, and never leaves a matching unit that's nearer its end than one that it took. A recall takes all of its selection. Both leave everything else in order.
 - A move takes just what that pick or draw would, returns it, and adds it to the chosen end of the target in the same order. If it's refused, neither queue changes, and the source's reason comes before the target's.
 - After a move, the two queues and what was forced out hold exactly the units and totals that the two queues held before (proved.stet).
 - A queue never holds more than its capacity. A displacing push or move forces out no more than it has to, and returns all of it.
-- A call on a queue fails exactly when it's out of range or doesn't fit, and then it changes nothing. Each failure, a `LotError` too, names a true cause and holds the right figures.
+- `set_capacity` sets the figure that it's given, returns the one before it, and leaves the pieces as they were. Its work doesn't grow with the number of pieces, by Stet's count of steps. No other call changes a capacity, on either side of a move.
+- After a change of capacity, every later call returns the same, or fails in the same way, as on a queue that was made with that capacity and given the same pieces (proved.stet).
+- A call on a queue fails exactly when it's out of range, doesn't fit or asks for a capacity below the stock, and then it changes nothing. Each failure, a `LotError` too, names a true cause and holds the right figures.
 - Every call ends, and none overflows or panics, unless you give `slice` or `split` a bad range, or `Queue` a negative capacity. Those three are checked at run time.
 - The tree that holds the pieces stays balanced, and is never more than 126 levels deep.
 
