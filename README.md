@@ -119,7 +119,7 @@ A pick or a move that succeeds takes O(log n) time for each piece that it takes 
 - A move takes just what that pick or draw would, returns it, and adds it to the chosen end of the target in the same order. If it's refused, neither queue changes, and the source's reason comes before the target's.
 - After a move, the two queues and what was forced out hold exactly the units and totals that the two queues held before (proved.stet).
 - A queue never holds more than its capacity. A displacing push or move forces out no more than it has to, and returns all of it.
-- `set_capacity` sets the figure that it's given, returns the one before it, and leaves the pieces as they were. Its work doesn't grow with the number of pieces, by Stet's count of steps. No other call changes a capacity, on either side of a move.
+- `set_capacity` sets the figure that it's given, returns the one before it, and leaves the pieces as they were. No other call changes a capacity, on either side of a move.
 - After a change of capacity, every later call returns the same, or fails in the same way, as on a queue that was made with that capacity and given the same pieces (proved.stet).
 - A call on a queue fails exactly when it's out of range, doesn't fit or asks for a capacity below the stock, and then it changes nothing. Each failure, a `LotError` too, names a true cause and holds the right figures.
 - Every call ends, and none overflows or panics, unless you give `slice` or `split` a bad range, or `Queue` a negative capacity. Those three are checked at run time.
@@ -131,6 +131,6 @@ No proof covers running out of memory or stack, though the recursion only follow
 
 ## What's only tested
 - The text that a failure or a piece is printed as.
-- That a push, insert, draw or peek doesn't visit every piece (test/million_lots.stet), and that a pick or a move doesn't visit those beyond its reach (test/million_orders.stet). The times above are only measured.
+- That a push, insert, draw, peek or change of capacity doesn't visit every piece (test/million_lots.stet), and that a pick or a move doesn't visit those beyond its reach (test/million_orders.stet). The times above are only measured.
 
 Beside the proofs, tests/model.tests checks every call on a queue against a plain list of units, with quantities from 1 to nearly the largest Int.

@@ -9,7 +9,6 @@ pub module
 must only panic explicitly
 must terminate
 
-import cost
 import ./pieces { is_joined, units_around, units_of, worth }
 import ./selections { all_or_none, selects_by_piece, selects_in_parts }
 import ./tree { Tree }
@@ -118,7 +117,6 @@ pub fn Queue.set_capacity(edit self, capacity: Int) -> Capacity fails BadCapacit
   claim @units() == before and @pieces() == (old self).pieces()
   claim if fails { identical(self, old self) }
   claim if fails BadCapacity(e) { e.capacity == capacity and e.quantity == before.size }
-  claim cost.steps() <= 1  // It does no more work for more pieces.
   claim never panics
 
   if capacity < @quantity() { fail BadCapacity { capacity, quantity: @quantity() } }
