@@ -110,18 +110,19 @@ A pick or a move that succeeds takes O(log n) time for each piece that it takes 
 
 ## What's proved
 - No unit is lost, made up or reordered. Each push, insert, draw and peek adds or returns exactly the units that it should, with their true lots and offsets, and leaves the rest in order. So pieces that weren't adjacent in the same lot are never joined.
-- Neighbors that can rejoin always do. In a queue, and in every list of pieces that it returns, no piece starts where the one before it ended in the same lot. So the same units always come as the same pieces, whatever cuts were made along the way, and inserting a piece and drawing it out again leaves the pieces as they were (proved.stet).
+- Neighbors that were adjacent in the same lot always rejoin, in a queue and in every list of pieces that it returns. Only `locate` keeps them apart, if other stock lies between them. Earlier cuts leave no trace, so inserting a piece and drawing it out again leaves the pieces as they were (proved.stet).
 - A lot's `totals` are just the ones that it was given, once each and in their order. `total` returns the one with that name, or 0 if there's none.
 - However a lot is cut up, its pieces' shares add up to exactly its totals. A draw, an insert or a displacing push changes the queue's total by exactly what goes in and comes out (proved.stet).
-- A share depends only on the lot and the offsets, and is less than 1 from its exact proportion. Many small draws cost what one draw of the same stretch would.
+- A piece's share depends only on its lot and its offsets, so many small draws cost what one draw of the same stretch would. Each piece's share is less than 1 from its exact proportion, but the sum for several separate pieces can be further off.
 - `quantity_of` and `total_of` count exactly the selection's units. `locate` lists just the queue's matching pieces, in order, each at the position where it starts.
 - A pick takes exactly the amount asked for, only from its selection, and never leaves a matching unit that's nearer its end than one that it took. A recall takes all of its selection. Both leave everything else in order.
-- A move takes just what that pick or draw would, returns it, and adds it to the chosen end of the target in the same order. If it's refused, neither queue changes, and the source's reason comes before the target's.
+- A move takes just what that pick or draw would, returns it, and adds it to the chosen end of the target in the same order. If it's refused, neither queue changes. It only fails with `NoRoom` if the source could have supplied it.
 - After a move, the two queues and what was forced out hold exactly the units and totals that the two queues held before (proved.stet).
 - A queue never holds more than its capacity. A displacing push or move forces out no more than it has to, and returns all of it.
 - `set_capacity` sets the figure that it's given, returns the one before it, and leaves the pieces as they were. No other call changes a capacity, on either side of a move.
 - After a change of capacity, every later call returns the same, or fails in the same way, as on a queue that was made with that capacity and given the same pieces (proved.stet).
-- A call on a queue fails exactly when it's out of range, doesn't fit or asks for a capacity below the stock, and then it changes nothing. Each failure, a `LotError` too, names a true cause and holds the right figures.
+- A call on a queue fails exactly when a position or an amount is out of range, a pick asks for more than its selection holds, a plain push, insert or move doesn't fit, or a new capacity is below the stock. It then changes nothing.
+- Each failure, including a `LotError`, names a true cause and holds the right figures.
 - Every call ends, and none overflows or panics, unless you give `slice` or `split` a bad range, or `Queue` a negative capacity. Those three are checked at run time.
 - The tree that holds the pieces stays balanced, and is never more than 126 levels deep.
 
