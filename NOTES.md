@@ -1,7 +1,7 @@
 # Notes
 
 ## Open questions
-- **What should a capacity below the stock that's held do?** The ticket lets a capacity go lower, even to 0, and keeps the stock as it is, but rule 5 says that a container never holds more than its capacity. So here it's refused as a bad figure, and the caller has to draw or move the excess first. That also goes for putting an old capacity back after the stock has outgrown it. The alternatives are a second call that forces the excess out of a chosen end, or giving up rule 5 and letting a queue be overfull.
+None.
 
 ## What must always hold
 1. No unit is lost, made up or moved out of order. A draw gives me exactly the stretch that I asked for, and each piece names its true lot and offsets.
@@ -15,11 +15,15 @@
 9. After a move, the two queues and what was forced out hold exactly the units and totals that the two queues held before.
 10. After a change of capacity, every call answers just as it would on a queue that was made with the new capacity and holds the same pieces.
 11. No other call changes a queue's capacity.
+12. A pick, a move or a recall never misses a matching unit, however it came into the queue and whatever was taken before.
+13. Memory follows the stock that's held, and doesn't grow with the number of calls, or of lots that have come and gone.
 
 ## Other rules
+- In a long run of picks, moves or recalls, the time follows what's taken, and not the stock that's left alone. A question or a refused call may go through the whole queue.
+- A capacity below the stock that's held is refused. The caller has to draw or move the excess first.
 - The caller gives each lot an id. Two lots are the same if their ids, labels and quantities match, and they have the same totals in the same order.
 - A queue accepts units that it already holds, and then counts them and their totals twice.
-- A total that a lot doesn't have is 0.
+- A total that a lot doesn't have is 0, but a lot with a total of 0 isn't the same lot as one that lacks it.
 - Each total is rounded on its own, even if it's the sum of others in the lot.
 - The caller chooses whether a push displaces. A plain one refuses what doesn't fit.
 - A bad range for `slice` or `split`, or a negative capacity for a new queue, panics. A queue's own calls fail instead.

@@ -101,9 +101,12 @@ A pick or a move that succeeds takes O(log n) time for each piece that it takes 
 
 ## What to watch for
 - **Give each delivery its own id.** Two that match in id, label, quantity and totals are the same lot, and their pieces rejoin. A lot that's rebuilt with its totals in another order, as a database might return them, doesn't rejoin the original.
+- **A total of 0 isn't the same as no total.** `total` returns 0 for both, but a lot that's rebuilt with its zeros dropped or filled in is another lot, and doesn't rejoin the original.
+- **Positions go stale.** Those from `locate` only hold until the queue changes, since a draw moves up all that's behind it. In a queue of 6 red, 4 blue, 5 red and 9 green, the red lies at 0 and 10, but drawing 6 at 0 and then 5 at 10 silently takes 6 red and 5 green. To take stock by its label or its id, use `pick` or `recall`.
 - **A queue accepts units that it already holds.** Pushing a piece twice, or pushing what `peek`, `pieces` or `locate` returned, silently doubles its units and its cost.
 - **A misspelled total is silently 0,** such as `"Cost"` for `"cost"`.
 - **Each total is rounded on its own,** so a piece's shares of `net` and `tax` may not add up to its share of `gross`. Store just the parts, and add up their shares.
+- **Rounding can add up over pieces that aren't adjacent.** Deal 1,000 units that cost 500 to two queues in turn, a unit at a time, and one carries a cost of 0 and the other 500. Nothing is lost, and keeping totals in a finer unit, such as thousandths of a cent, makes the error smaller.
 - **A plain push never makes room.** For a pipeline, use a displacing one.
 - **Nor does `set_capacity`.** To go below what the queue holds, draw or move the excess first. So putting an old capacity back fails if the stock has outgrown it.
 - **`slice`, `split` and `Queue` panic** on a bad range or a negative capacity, even on a `split` at either end of a piece. Check a user's numbers first.

@@ -113,6 +113,15 @@ test "a recall returns all of a lot as one piece, and then finds nothing" {
   expect outline(stock.pieces()) == "B[0..1] C[0..5] B[1..4]"
 }
 
+test "positions go stale after a draw, and a recall needs none" {
+  var stock = holding([lot(1, "red", 6), lot(2, "blue", 4), lot(3, "red", 5), lot(4, "green", 9)])
+  var untouched = copy stock
+  expect places(stock, :label("red")) == "A[0..6] at 0, C[0..5] at 10"
+  expect outline(stock.draw(0, 6)) == "A[0..6]"
+  expect outline(stock.draw(10, 5)) == "D[1..6]"
+  expect outline(untouched.recall(:label("red"))) == "A[0..6] C[0..5]"
+}
+
 test "a recall returns both copies of units that were pushed twice" {
   a = lot(1, "red", 6)
   var stock = holding([a.slice(0, 2), a.slice(0, 2), lot(2, "blue", 1), a.slice(2, 6)])
