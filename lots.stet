@@ -11,7 +11,8 @@ must terminate
 
 import ./pieces { is_joined, units_around, units_of, worth }
 import ./selections { all_or_none, selects_by_piece, selects_in_parts }
-import ./tree { Tree }
+import ./stock { Stock }
+import ./tree
 
 pub type End = tree.End
 pub type Lot = pieces.Lot
@@ -74,10 +75,10 @@ BadCapacity is Shown {
 pub type Capacity = Int where it >= 0
 
 // A sequence of pieces. A position is the number of units between it and the front.
-pub type Queue { pub readonly capacity: Capacity, contents: Tree }
+pub type Queue { pub readonly capacity: Capacity, contents: Stock }
   claim @contents.is_valid()
   claim @contents.is_joined()  // Neighbors that can rejoin always have.
-  claim @contents.quantity <= @capacity
+  claim @contents.quantity() <= @capacity
   claim every method except [set_capacity] { @capacity == old @capacity }
 
 // The claims describe a queue by the units that it holds, from front to back.
@@ -88,7 +89,7 @@ pub fn Queue.new(capacity: Capacity = Int.max_value()) -> Queue {
   claim result.capacity == capacity and result.units() == []
   claim never panics
 
-  Queue { capacity, contents: Tree() }
+  Queue { capacity, contents: Stock() }
 }
 
 // Returns the number of units that the queue holds.
@@ -96,7 +97,7 @@ pub fn Queue.quantity(self) -> Int {
   claim result == @units().size
   claim never panics
 
-  @contents.quantity
+  @contents.quantity()
 }
 
 // Returns the number of units that can be added without displacing any.
@@ -519,16 +520,16 @@ fn Queue.push_all_back_displacing(edit self, block: [Piece]) -> List<Piece> {
   claim units_of(result) + @units() == before + units_of(block) and is_joined(result)
   claim @quantity() == min(before.size + units_of(block).size, @capacity)
 
-  var displaced = Tree()
+  var displaced = Stock()
   for done, piece in block {
     invariant displaced.is_valid() and displaced.is_joined()
     invariant displaced.units() + @units() == before + units_of(block[..done])
 
     proof units_around(block, done)
-    displaced.insert_all(displaced.quantity, @push_back_displacing(piece))
+    displaced.insert_all(displaced.quantity(), @push_back_displacing(piece))
   }
 
-  displaced.read(0, displaced.quantity)
+  displaced.read(0, displaced.quantity())
 }
 
 fn Queue.push_all_front_displacing(edit self, block: [Piece]) -> List<Piece> {
@@ -538,7 +539,7 @@ fn Queue.push_all_front_displacing(edit self, block: [Piece]) -> List<Piece> {
   claim @units() + units_of(result) == units_of(block) + before and is_joined(result)
   claim @quantity() == min(before.size + units_of(block).size, @capacity)
 
-  var displaced = Tree()  // Unlike a list, it can grow at the front without shifting the rest.
+  var displaced = Stock()  // Unlike a list, it can grow at the front without shifting the rest.
   for at, piece in reverse block {
     invariant @units() + displaced.units() == units_of(block[at..]) + before
 
@@ -546,7 +547,7 @@ fn Queue.push_all_front_displacing(edit self, block: [Piece]) -> List<Piece> {
     displaced.insert_all(0, @push_front_displacing(piece))
   }
 
-  displaced.read(0, displaced.quantity)
+  displaced.read(0, displaced.quantity())
 }
 
 fn Portion.amount(self) -> Int {

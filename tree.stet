@@ -1,11 +1,9 @@
 // A sequence of pieces, kept in an AVL tree that's searched by cumulative quantity.
 //
-// Neighbors that were adjacent in the same lot are always kept as one piece.
-//
 // Positions count units from the front. Callers check them, and check that the quantity will still
 // fit in an Int.
 
-import ./pieces { Piece, Unit, continues_at, is_joined, push_keeps_joined, units_around, units_of }
+import ./pieces { Piece, Unit, continues_at, is_joined, push_keeps_joined, units_of }
 import ./selections { Selection, all_or_none, selects_in_parts }
 
 pub type End = front | back
@@ -116,71 +114,8 @@ pub fn Tree.search(self, selection: Selection, wanted: Int, from: End) -> Search
   Search { found: first.found + here + rest.found, depth: @quantity - far.quantity + rest.depth }
 }
 
-// Inserts a piece so that it starts at `at`. If that's inside another piece, it cuts that in two.
-pub fn Tree.insert(edit self, at: Int, take piece: Piece) {
-  proved require @is_valid(), 0 <= at <= @quantity, @quantity + piece.quantity() <= Int.max_value()
-  claim @is_valid() and @quantity == old @quantity + (old piece).quantity()
-  claim @units() == (old self).units()[..at] + (old piece).units() + (old self).units()[at..]
-  claim if (old self).is_joined() { @is_joined() }
-
-  end = at + piece.quantity()
-  @insert_piece(at, piece)
-  @rejoin(at)
-  @rejoin(end)
-}
-
-// Inserts several pieces in their order, so that the first starts at `at`.
-pub fn Tree.insert_all(edit self, at: Int, block: [Piece]) {
-  spec before = (old self).units()
-
-  proved require @is_valid(), 0 <= at <= @quantity
-  proved require @quantity + units_of(block).size <= Int.max_value()
-  claim @is_valid() and @units() == before[..at] + units_of(block) + before[at..]
-  claim if (old self).is_joined() { @is_joined() }
-
-  var next = at
-  for done, piece in block {
-    invariant @is_valid() and @units() == before[..at] + units_of(block[..done]) + before[at..]
-    invariant next == at + units_of(block[..done]).size
-
-    proof units_around(block, done)
-    @insert(next, piece)
-    next += piece.quantity()
-  }
-}
-
-// Removes the `amount` units at `at`, and returns their pieces.
-pub fn Tree.remove(edit self, at: Int, amount: Int) -> List<Piece> {
-  proved require @is_valid(), 0 <= at <= at + amount <= @quantity
-  claim @is_valid() and @quantity == old @quantity - amount
-  claim units_of(result) == (old self).units()[at..at + amount]
-  claim @units() == (old self).units()[..at] + (old self).units()[at + amount..]
-  claim if (old self).is_joined() { @is_joined() and is_joined(result) }
-
-  removed = @remove_pieces(at, amount)
-  @rejoin(at)
-  removed
-}
-
-// If two pieces meet at `at`, and were adjacent in the same lot, makes them one.
-fn Tree.rejoin(edit self, at: Int) {
-  proved require @is_valid(), 0 <= at <= @quantity
-  claim @is_valid() and @quantity == old @quantity and @units() == (old self).units()
-  claim not (@is_cut(at) and continues_at(@units(), at))
-  claim every cut in 0..=@quantity {
-    if @is_cut(cut) { (old self).is_cut(cut) }
-  }
-
-  if at == 0 or at == @quantity { return }
-  (before, after) = @neighbors(at) else return
-  joined = before.join(after) else return
-  start = at - before.quantity()
-  _ = @remove_pieces(start, joined.quantity())
-  @insert_piece(start, joined)
-}
-
 // Returns the two pieces that meet at `at`, if any do.
-fn Tree.neighbors(self, at: Int) -> (Piece, Piece)? {
+pub fn Tree.neighbors(self, at: Int) -> (Piece, Piece)? {
   proved require @is_valid()
   claim if result is some((before, after)) {
     before.quantity() <= at <= @quantity - after.quantity()
@@ -226,8 +161,8 @@ fn Tree.last(self) -> Piece? {
   node.right.last() else node.piece
 }
 
-// Like `insert`, but doesn't rejoin the piece with its neighbors.
-fn Tree.insert_piece(edit self, at: Int, take piece: Piece) {
+// Inserts a piece so that it starts at `at`. If that's inside another piece, it cuts that in two.
+pub fn Tree.insert_piece(edit self, at: Int, take piece: Piece) {
   proved require @is_valid(), 0 <= at <= @quantity, @quantity + piece.quantity() <= Int.max_value()
   claim @is_valid() and @quantity == old @quantity + (old piece).quantity()
   claim @units() == (old self).units()[..at] + (old piece).units() + (old self).units()[at..]
@@ -262,33 +197,8 @@ fn Tree.insert_piece(edit self, at: Int, take piece: Piece) {
   @rebalance()
 }
 
-// Like `remove`, but doesn't rejoin the pieces that it brings together.
-fn Tree.remove_pieces(edit self, at: Int, amount: Int) -> List<Piece> {
-  proved require @is_valid(), 0 <= at <= at + amount <= @quantity
-  claim @is_valid() and @quantity == old @quantity - amount
-  claim units_of(result) == (old self).units()[at..at + amount]
-  claim @units() == (old self).units()[..at] + (old self).units()[at + amount..]
-  claim @has_cuts_of(old self, at, amount)
-  claim if (old self).is_joined() { is_joined(result) }
-
-  var out = List<Piece>(), remaining = amount
-  while remaining > 0 {
-    invariant units_of(out) == (old self).units()[at..at + amount - remaining]
-    invariant @units() == (old self).units()[..at] + (old self).units()[at + amount - remaining..]
-    invariant @has_cuts_of(old self, at, amount - remaining)
-    invariant if 0 < remaining < amount { (old self).is_cut(at + amount - remaining) }
-
-    piece = @remove_piece(at, remaining)
-    proof push_keeps_joined(out, piece)
-    remaining -= piece.quantity()
-    out.push(piece)
-  }
-
-  out
-}
-
 // Removes the units from `at` to the end of the piece that it's in, but no more than `most`.
-fn Tree.remove_piece(edit self, at: Int, most: Int) -> Piece {
+pub fn Tree.remove_piece(edit self, at: Int, most: Int) -> Piece {
   proved require @is_valid(), 0 <= at < @quantity, most >= 1
   claim result.quantity() <= min(most, old @quantity - at)
   claim @is_valid() and @quantity == old @quantity - result.quantity()
@@ -450,7 +360,7 @@ pub spec fn Tree.is_joined(self) -> Bool {
 }
 
 // Whether `at` is between two pieces, or at either end. Each such position has an empty subtree.
-spec fn Tree.is_cut(self, at: Int) -> Bool {
+pub spec fn Tree.is_cut(self, at: Int) -> Bool {
   claim if @is_measured() and result { 0 <= at <= @quantity }
   claim if @is_measured() and (at == 0 or at == @quantity) { result }
 
@@ -460,7 +370,7 @@ spec fn Tree.is_cut(self, at: Int) -> Bool {
 
 // Whether, apart from at `at`, this is cut just where `earlier` was before it lost `amount` units
 // there.
-spec fn Tree.has_cuts_of(self, earlier: Tree, at: Int, amount: Int) -> Bool {
+pub spec fn Tree.has_cuts_of(self, earlier: Tree, at: Int, amount: Int) -> Bool {
   every cut in 0..=@quantity {
     cut == at or @is_cut(cut) == earlier.is_cut(if cut < at { cut } else { cut + amount })
   }

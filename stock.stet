@@ -1,0 +1,131 @@
+// The pieces that a queue holds. Neighbors that were adjacent in the same lot are always kept as
+// one piece.
+//
+// Positions count units from the front. Callers check them, and check that the quantity will still
+// fit in an Int.
+
+import ./pieces { Piece, Unit, continues_at, is_joined, push_keeps_joined, units_around, units_of }
+import ./selections { Selection }
+import ./tree { End, Search, Tree }
+
+pub type Stock { tree: Tree }
+
+pub fn Stock.new() -> Stock {
+  claim result.is_valid() and result.is_joined() and result.units() == []
+
+  Stock { tree: Tree() }
+}
+
+pub fn Stock.quantity(self) -> Int { @tree.quantity }
+
+// Returns the pieces that make up the `amount` units at `at`.
+pub fn Stock.read(self, at: Int, amount: Int) -> List<Piece> {
+  proved require @is_valid(), 0 <= at <= at + amount <= @quantity()
+
+  @tree.read(at, amount)
+}
+
+// Goes in from one end until it has found `wanted` units of a selection, or reaches the other end.
+pub fn Stock.search(self, selection: Selection, wanted: Int, from: End) -> Search {
+  proved require @is_valid(), wanted >= 0
+
+  @tree.search(selection, wanted, from)
+}
+
+// Inserts a piece so that it starts at `at`. If that's inside another piece, it cuts that in two.
+pub fn Stock.insert(edit self, at: Int, take piece: Piece) {
+  proved require @is_valid(),
+    0 <= at <= @quantity(),
+    @quantity() + piece.quantity() <= Int.max_value()
+  claim @is_valid() and @quantity() == (old self).quantity() + (old piece).quantity()
+  claim @units() == (old self).units()[..at] + (old piece).units() + (old self).units()[at..]
+  claim if (old self).is_joined() { @is_joined() }
+
+  end = at + piece.quantity()
+  @tree.insert_piece(at, piece)
+  @rejoin(at)
+  @rejoin(end)
+}
+
+// Inserts several pieces in their order, so that the first starts at `at`.
+pub fn Stock.insert_all(edit self, at: Int, block: [Piece]) {
+  spec before = (old self).units()
+
+  proved require @is_valid(), 0 <= at <= @quantity()
+  proved require @quantity() + units_of(block).size <= Int.max_value()
+  claim @is_valid() and @units() == before[..at] + units_of(block) + before[at..]
+  claim if (old self).is_joined() { @is_joined() }
+
+  var next = at
+  for done, piece in block {
+    invariant @is_valid() and @units() == before[..at] + units_of(block[..done]) + before[at..]
+    invariant next == at + units_of(block[..done]).size
+
+    proof units_around(block, done)
+    @insert(next, piece)
+    next += piece.quantity()
+  }
+}
+
+// Removes the `amount` units at `at`, and returns their pieces.
+pub fn Stock.remove(edit self, at: Int, amount: Int) -> List<Piece> {
+  proved require @is_valid(), 0 <= at <= at + amount <= @quantity()
+  claim @is_valid() and @quantity() == (old self).quantity() - amount
+  claim units_of(result) == (old self).units()[at..at + amount]
+  claim @units() == (old self).units()[..at] + (old self).units()[at + amount..]
+  claim if (old self).is_joined() { @is_joined() and is_joined(result) }
+
+  removed = @remove_pieces(at, amount)
+  @rejoin(at)
+  removed
+}
+
+// If two pieces meet at `at`, and were adjacent in the same lot, makes them one.
+fn Stock.rejoin(edit self, at: Int) {
+  proved require @is_valid(), 0 <= at <= @quantity()
+  claim @is_valid() and @quantity() == (old self).quantity() and @units() == (old self).units()
+  claim not (@tree.is_cut(at) and continues_at(@units(), at))
+  claim every cut in 0..=@quantity() {
+    if @tree.is_cut(cut) { (old @tree).is_cut(cut) }
+  }
+
+  if at == 0 or at == @quantity() { return }
+  (before, after) = @tree.neighbors(at) else return
+  joined = before.join(after) else return
+  start = at - before.quantity()
+  _ = @remove_pieces(start, joined.quantity())
+  @tree.insert_piece(start, joined)
+}
+
+// Like `remove`, but doesn't rejoin the pieces that it brings together.
+fn Stock.remove_pieces(edit self, at: Int, amount: Int) -> List<Piece> {
+  proved require @is_valid(), 0 <= at <= at + amount <= @quantity()
+  claim @is_valid() and @quantity() == (old self).quantity() - amount
+  claim units_of(result) == (old self).units()[at..at + amount]
+  claim @units() == (old self).units()[..at] + (old self).units()[at + amount..]
+  claim @tree.has_cuts_of(old @tree, at, amount)
+  claim if (old self).is_joined() { is_joined(result) }
+
+  var out = List<Piece>(), remaining = amount
+  while remaining > 0 {
+    invariant units_of(out) == (old self).units()[at..at + amount - remaining]
+    invariant @units() == (old self).units()[..at] + (old self).units()[at + amount - remaining..]
+    invariant @tree.has_cuts_of(old @tree, at, amount - remaining)
+    invariant if 0 < remaining < amount { (old @tree).is_cut(at + amount - remaining) }
+
+    piece = @tree.remove_piece(at, remaining)
+    proof push_keeps_joined(out, piece)
+    remaining -= piece.quantity()
+    out.push(piece)
+  }
+
+  out
+}
+
+// The rest is only for the claims, and isn't compiled.
+
+pub spec fn Stock.units(self) -> [Unit] { @tree.units() }
+
+pub spec fn Stock.is_valid(self) -> Bool { @tree.is_valid() }
+
+pub spec fn Stock.is_joined(self) -> Bool { @tree.is_joined() }
