@@ -4,6 +4,7 @@
 // Positions count units from the front. Callers check them, and check that the quantity will still
 // fit in an Int.
 
+import ./bins { all_bins }
 import ./pieces { Piece, Unit, continues_at, is_joined, push_keeps_joined, units_around, units_of }
 import ./selections { Selection }
 import ./tree { End, Search, Tree }
@@ -42,7 +43,7 @@ pub fn Stock.insert(edit self, at: Int, take piece: Piece) {
   claim if (old self).is_joined() { @is_joined() }
 
   end = at + piece.quantity()
-  @tree.insert_piece(at, piece)
+  @insert_piece(at, piece)
   @rejoin(at)
   @rejoin(end)
 }
@@ -94,7 +95,13 @@ fn Stock.rejoin(edit self, at: Int) {
   joined = before.join(after) else return
   start = at - before.quantity()
   _ = @remove_pieces(start, joined.quantity())
-  @tree.insert_piece(start, joined)
+  @insert_piece(start, joined)
+}
+
+// Like `insert`, but doesn't rejoin the piece with its neighbors.
+fn Stock.insert_piece(edit self, at: Int, take piece: Piece) {
+  bin = @tree.bins_at(at, all_bins).part_for(1).middle()
+  @tree.insert_piece(at, piece, bin)
 }
 
 // Like `remove`, but doesn't rejoin the pieces that it brings together.
@@ -113,7 +120,7 @@ fn Stock.remove_pieces(edit self, at: Int, amount: Int) -> List<Piece> {
     invariant @tree.has_cuts_of(old @tree, at, amount - remaining)
     invariant if 0 < remaining < amount { (old @tree).is_cut(at + amount - remaining) }
 
-    piece = @tree.remove_piece(at, remaining)
+    (piece, _) = @tree.remove_piece(at, remaining)
     proof push_keeps_joined(out, piece)
     remaining -= piece.quantity()
     out.push(piece)

@@ -2,7 +2,10 @@
 //
 // Positions count units from the front. Callers check them, and check that the quantity will still
 // fit in an Int.
+//
+// A `span` holds all of a subtree's bins. It starts as `all_bins`, and narrows on the way down.
 
+import ./bins { Bin, Span }
 import ./pieces { Piece, Unit, continues_at, is_joined, push_keeps_joined, units_of }
 import ./selections { Selection, all_or_none, selects_in_parts }
 
@@ -12,7 +15,7 @@ pub type End = front | back
 // rebalancing never load a node that's off their path.
 pub type Tree { pub readonly quantity: Int, height: Int, root: Box<Node>? }
 
-type Node { left: Tree, piece: Piece, right: Tree }
+type Node { left: Tree, piece: Piece, bin: Bin, right: Tree }
 
 pub fn Tree.new() -> Tree {
   claim result.is_valid() and result.quantity == 0 and result.height == 0 and result.units() == []
@@ -161,8 +164,18 @@ fn Tree.last(self) -> Piece? {
   node.right.last() else node.piece
 }
 
+// Returns the bins that a piece could go in, if it were inserted at `at`.
+pub fn Tree.bins_at(self, at: Int, span: Span) -> Span {
+  proved require @is_valid()
+
+  node = @root else return span
+  if at <= node.start() { return node.left.bins_at(at, span.up_to(node.bin)) }
+  if at < node.end() { return Span { low: node.bin, high: node.bin } }
+  node.right.bins_at(at - node.end(), span.starting_at(node.bin))
+}
+
 // Inserts a piece so that it starts at `at`. If that's inside another piece, it cuts that in two.
-pub fn Tree.insert_piece(edit self, at: Int, take piece: Piece) {
+pub fn Tree.insert_piece(edit self, at: Int, take piece: Piece, bin: Bin) {
   proved require @is_valid(), 0 <= at <= @quantity, @quantity + piece.quantity() <= Int.max_value()
   claim @is_valid() and @quantity == old @quantity + (old piece).quantity()
   claim @units() == (old self).units()[..at] + (old piece).units() + (old self).units()[at..]
@@ -177,37 +190,38 @@ pub fn Tree.insert_piece(edit self, at: Int, take piece: Piece) {
   claim every cut in at + size + 1..=@quantity { @is_cut(cut) == (old self).is_cut(cut - size) }
 
   edit node = @root else {
-    self = tree_of(Box.of(Node { left: Tree(), piece, right: Tree() }))
+    self = tree_of(Box.of(Node { left: Tree(), piece, bin, right: Tree() }))
     return
   }
 
   start = node.start()
   end = node.end()
   if at <= start {
-    node.left.insert_piece(at, piece)
+    node.left.insert_piece(at, piece, bin)
   } else if at >= end {
-    node.right.insert_piece(at - end, piece)
+    node.right.insert_piece(at - end, piece, bin)
   } else {
     (head, tail) = node.piece.split(at - start)
-    node.left.insert_piece(start, head)
+    node.left.insert_piece(start, head, node.bin)
+    node.right.insert_piece(0, tail, node.bin)
     node.piece = piece
-    node.right.insert_piece(0, tail)
+    node.bin = bin
   }
 
   @rebalance()
 }
 
 // Removes the units from `at` to the end of the piece that it's in, but no more than `most`.
-pub fn Tree.remove_piece(edit self, at: Int, most: Int) -> Piece {
+pub fn Tree.remove_piece(edit self, at: Int, most: Int) -> (Piece, Bin) {
   proved require @is_valid(), 0 <= at < @quantity, most >= 1
-  claim result.quantity() <= min(most, old @quantity - at)
-  claim @is_valid() and @quantity == old @quantity - result.quantity()
-  claim result.units() == (old self).units()[at..at + result.quantity()]
-  claim @units() == (old self).units()[..at] + (old self).units()[at + result.quantity()..]
+  claim result.0.quantity() <= min(most, old @quantity - at)
+  claim @is_valid() and @quantity == old @quantity - result.0.quantity()
+  claim result.0.units() == (old self).units()[at..at + result.0.quantity()]
+  claim @units() == (old self).units()[..at] + (old self).units()[at + result.0.quantity()..]
   claim old @height - 1 <= @height <= old @height + 1
-  claim @is_cut(at) and @has_cuts_of(old self, at, result.quantity())
-  claim result.quantity() == most or (old self).is_cut(at + result.quantity())
-  claim every cut in at + 1..at + result.quantity() { not (old self).is_cut(cut) }
+  claim @is_cut(at) and @has_cuts_of(old self, at, result.0.quantity())
+  claim result.0.quantity() == most or (old self).is_cut(at + result.0.quantity())
+  claim every cut in at + 1..at + result.0.quantity() { not (old self).is_cut(cut) }
 
   edit node = @root else never
   start = node.start()
@@ -217,15 +231,15 @@ pub fn Tree.remove_piece(edit self, at: Int, most: Int) -> Piece {
   } else if at >= end {
     node.right.remove_piece(at - end, most)
   } else if at > start or most < end - start {
-    node.cut_out(at - start, min(most, end - at))
+    (node.cut_out(at - start, min(most, end - at)), node.bin)
   } else if node.right.quantity > 0 {
     // The next piece moves up to take this one's place.
-    next = node.right.remove_piece(0, node.right.quantity)
-    replace(edit node.piece, next)
+    (next, bin) = node.right.remove_piece(0, node.right.quantity)
+    (replace(edit node.piece, next), replace(edit node.bin, bin))
   } else {
-    piece = copy node.piece
+    whole = (copy node.piece, node.bin)
     self = replace(edit node.left, Tree())
-    return piece
+    return whole
   }
 
   @rebalance()
@@ -251,7 +265,7 @@ fn Node.cut_out(edit self, from: Int, amount: Int) -> Piece {
   if from == 0 {
     @piece = @piece.slice(to, size)
   } else {
-    if to < size { @right.insert_piece(0, @piece.slice(to, size)) }
+    if to < size { @right.insert_piece(0, @piece.slice(to, size), @bin) }
     @piece = @piece.slice(0, from)
   }
 
