@@ -5,16 +5,17 @@
 // fit in an Int.
 
 import ./bins { all_bins }
+import ./index { Index }
 import ./pieces { Piece, Unit, continues_at, is_joined, push_keeps_joined, units_around, units_of }
 import ./selections { Selection }
 import ./tree { End, Search, Tree }
 
-pub type Stock { tree: Tree }
+pub type Stock { tree: Tree, index: Index }
 
 pub fn Stock.new() -> Stock {
   claim result.is_valid() and result.is_joined() and result.units() == []
 
-  Stock { tree: Tree() }
+  Stock { tree: Tree(), index: Index() }
 }
 
 pub fn Stock.quantity(self) -> Int { @tree.quantity }
@@ -101,6 +102,7 @@ fn Stock.rejoin(edit self, at: Int) {
 // Like `insert`, but doesn't rejoin the piece with its neighbors.
 fn Stock.insert_piece(edit self, at: Int, take piece: Piece) {
   bin = @tree.bins_at(at, all_bins).part_for(1).middle()
+  @index.add(piece.lot.value, bin, piece.quantity())
   @tree.insert_piece(at, piece, bin)
 }
 
@@ -120,7 +122,8 @@ fn Stock.remove_pieces(edit self, at: Int, amount: Int) -> List<Piece> {
     invariant @tree.has_cuts_of(old @tree, at, amount - remaining)
     invariant if 0 < remaining < amount { (old @tree).is_cut(at + amount - remaining) }
 
-    (piece, _) = @tree.remove_piece(at, remaining)
+    (piece, bin) = @tree.remove_piece(at, remaining)
+    @index.add(piece.lot.value, bin, -piece.quantity())
     proof push_keeps_joined(out, piece)
     remaining -= piece.quantity()
     out.push(piece)
