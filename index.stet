@@ -21,13 +21,14 @@ pub fn Index.add(edit self, lot: Lot, bin: Bin, amount: Int) {
 // may be in, or is out of range. A search keeps the last gap that it looked up.
 pub data Gap { before: Int = Int.min_value(), after: Int = Int.min_value() }
 
-// Returns false if no bin in the span holds any of the selection.
-pub fn Index.may_hold(self, selection: Selection, span: Span, edit gap: Gap) -> Bool {
+// Returns false if no bin in the span holds any of the selection. A search needs the fewest lookups
+// if `near` is the end of the span that it comes to first.
+pub fn Index.may_hold(self, selection: Selection, span: Span, near: Bin, edit gap: Gap) -> Bool {
   if span.high < gap.before or span.low > gap.after {
     gap = match selection {
       :everything => return true
-      :label(label) => gap_around(@labels, hash_of(label), span.low)
-      :id(id) => gap_around(@ids, id, span.low)
+      :label(label) => gap_around(@labels, hash_of(label), near)
+      :id(id) => gap_around(@ids, id, near)
     }
   }
 

@@ -141,7 +141,7 @@ pub fn Queue.total(self, name: Str) -> i128 {
   sum_shares(@pieces(), name)
 }
 
-// Returns how many units of a selection the queue holds. It visits every piece.
+// Returns how many units of a selection the queue holds.
 pub fn Queue.quantity_of(self, selection: Selection) -> Int {
   claim result == selection.among(@units()).size
   claim never panics except ["deep recursion"]
@@ -395,7 +395,7 @@ pub spec fn is_pick(
   }
 }
 
-// Removes all of a selection, and returns its pieces as a pick would. It visits every piece.
+// Removes all of a selection, and returns its pieces as a pick would.
 pub fn Queue.recall(edit self, selection: Selection) -> List<Piece> {
   claim units_of(result) == selection.among((old self).units()) and is_joined(result)
   claim @units() == selection.others((old self).units())
@@ -421,24 +421,13 @@ fn Queue.remove_selected(edit self, selection: Selection, at: Int, amount: Int) 
   claim units_of(result) == selection.among(before[at..at + amount]) and is_joined(result)
   claim @units() == before[..at] + selection.others(before[at..at + amount]) + before[at + amount..]
 
-  stretch = @contents.read(at, amount)
-  var removed = List<Piece>(), next = at
-  for done, piece in stretch {
-    spec kept = before[..at] + selection.others(units_of(stretch[..done]))
-
-    invariant units_of(removed) == selection.among(units_of(stretch[..done])) and is_joined(removed)
-    invariant @units() == kept + units_of(stretch[done..]) + before[at + amount..]
-    invariant next == kept.size
-
-    proof units_around(stretch, done)
-    proof all_or_none(selection, piece)
-    proof selects_in_parts(selection, units_of(stretch[..done]), piece.units())
-    if selection.has(piece.lot.value) {
-      _ = @contents.remove(next, piece.quantity())
-      add_joining(edit removed, piece)
-    } else {
-      next += piece.quantity()
-    }
+  var removed = List<Piece>(), next = at, end = at + amount
+  while next < end {
+    found = @contents.find(selection, next, end) else break
+    _ = @contents.remove(found.at, found.piece.quantity())
+    next = found.at
+    end -= found.piece.quantity()
+    add_joining(edit removed, found.piece)
   }
 
   removed

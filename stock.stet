@@ -5,10 +5,10 @@
 // fit in an Int.
 
 import ./bins { all_bins }
-import ./index { Index }
+import ./index { Gap, Index }
 import ./pieces { Piece, Unit, continues_at, is_joined, push_keeps_joined, units_around, units_of }
 import ./selections { Selection }
-import ./tree { End, Search, Tree }
+import ./tree { End, Found, Search, Tree }
 
 pub type Stock { tree: Tree, index: Index }
 
@@ -31,7 +31,14 @@ pub fn Stock.read(self, at: Int, amount: Int) -> List<Piece> {
 pub fn Stock.search(self, selection: Selection, wanted: Int, from: End) -> Search {
   proved require @is_valid(), wanted >= 0
 
-  @tree.search(selection, wanted, from)
+  var gap = Gap {}
+  @tree.search(selection, wanted, from, all_bins, @index, edit gap)
+}
+
+// Returns a selection's first piece at `from..to`, trimmed to that range.
+pub fn Stock.find(self, selection: Selection, from: Int, to: Int) -> Found? {
+  var gap = Gap {}
+  @tree.find(selection, from, to, all_bins, @index, edit gap)
 }
 
 // Inserts a piece so that it starts at `at`. If that's inside another piece, it cuts that in two.

@@ -13,10 +13,10 @@ fn Stock.expect_indexed(self, selection: Selection) {
   var gap = index.Gap {}, free = Int(all_bins.low)
   for bin, is_held in holds {
     if free < bin {
-      expect not @index.may_hold(selection, Span { low: free, high: bin - 1 }, edit gap)
+      expect not @index.may_hold(selection, Span { low: free, high: bin - 1 }, free, edit gap)
     }
 
-    expect @index.may_hold(selection, Span { low: bin, high: bin }, edit gap) == is_held
+    expect @index.may_hold(selection, Span { low: bin, high: bin }, bin, edit gap) == is_held
     free = bin + 1
   }
 }

@@ -6,6 +6,7 @@
 // A `span` holds all of a subtree's bins. It starts as `all_bins`, and narrows on the way down.
 
 import ./bins { Bin, Span }
+import ./index { Gap, Index }
 import ./pieces { Piece, Unit, continues_at, is_joined, push_keeps_joined, units_of }
 import ./selections { Selection, all_or_none, selects_in_parts }
 
@@ -16,6 +17,9 @@ pub type End = front | back
 pub type Tree { pub readonly quantity: Int, height: Int, root: Box<Node>? }
 
 type Node { left: Tree, piece: Piece, bin: Bin, right: Tree }
+
+// A subtree up to this tall is about as quick to go through as it is to look up in the index.
+const small_height = 3
 
 pub fn Tree.new() -> Tree {
   claim result.is_valid() and result.quantity == 0 and result.height == 0 and result.units() == []
@@ -81,8 +85,16 @@ fn Tree.collect(self, from: Int, to: Int, edit out: List<Piece>) {
 pub data Search { found: Int, depth: Int }
 
 // Goes in from one end until it has found `wanted` units of a selection, or reaches the other end.
-// It visits only the pieces that it passes, and the nodes above them.
-pub fn Tree.search(self, selection: Selection, wanted: Int, from: End) -> Search {
+// It skips each subtree that the index rules out.
+pub fn Tree.search(
+  self,
+  selection: Selection,
+  wanted: Int,
+  from: End,
+  span: Span,
+  index: Index,
+  edit gap: Gap,
+) -> Search {
   proved require @is_valid(), wanted >= 0
   claim result.found == min(wanted, selection.among(@units()).size)
   claim 0 <= result.found <= result.depth <= @quantity
@@ -90,10 +102,17 @@ pub fn Tree.search(self, selection: Selection, wanted: Int, from: End) -> Search
 
   if wanted == 0 { return Search { found: 0, depth: 0 } }
   node = @root else return Search { found: 0, depth: 0 }
+  near_bin = if from == :front { span.low } else { span.high }
+  if @height > small_height and not index.may_hold(selection, span, near_bin, edit gap) {
+    return Search { found: 0, depth: @quantity }
+  }
+
   near = if from == :front { node.left } else { node.right }
   far = if from == :front { node.right } else { node.left }
+  near_span = if from == :front { span.up_to(node.bin) } else { span.starting_at(node.bin) }
+  far_span = if from == :front { span.starting_at(node.bin) } else { span.up_to(node.bin) }
   proof all_or_none(selection, node.piece)
-  first = near.search(selection, wanted, from)
+  first = near.search(selection, wanted, from, near_span, index, edit gap)
   if first.found == wanted { return first }
 
   missing = wanted - first.found
@@ -105,7 +124,7 @@ pub fn Tree.search(self, selection: Selection, wanted: Int, from: End) -> Search
     return Search { found: wanted, depth: near.quantity + missing }
   }
 
-  rest = far.search(selection, missing - here, from)
+  rest = far.search(selection, missing - here, from, far_span, index, edit gap)
   spec reached = from.nearest(far.units(), rest.depth)
   prove from.nearest(@units(), @quantity - far.quantity + rest.depth)
     == if from == :front {
@@ -162,6 +181,42 @@ fn Tree.last(self) -> Piece? {
 
   node = try @root
   node.right.last() else node.piece
+}
+
+// A piece that starts at position `at`.
+pub data Found { at: Int, piece: Piece, bin: Bin }
+
+// Returns a selection's first piece at `from..to`, trimmed to that range, which may reach past
+// either end.
+pub fn Tree.find(
+  self,
+  selection: Selection,
+  from: Int,
+  to: Int,
+  span: Span,
+  index: Index,
+  edit gap: Gap,
+) -> Found? {
+  node = try @root
+  if not index.may_hold(selection, span, span.low, edit gap) { return none }
+
+  start = node.start()
+  end = node.end()
+  if from < start {
+    found = node.left.find(selection, from, to, span.up_to(node.bin), index, edit gap)
+    if found is not none { return found }
+  }
+
+  first = max(from, start)
+  last = min(to, end)
+  if first < last and selection.has(node.piece.lot.value) {
+    return Found { at: first, piece: node.piece.slice(first - start, last - start), bin: node.bin }
+  }
+
+  if to <= end { return none }
+  rest = span.starting_at(node.bin)
+  found = try node.right.find(selection, from - end, to - end, rest, index, edit gap)
+  Found { ..found, at: end + found.at }
 }
 
 // Returns the bins that a piece could go in, if it were inserted at `at`.
