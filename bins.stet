@@ -30,3 +30,9 @@ pub fn Span.part_for(self, height: Int) -> Span {
   low = (-width / 2).clamp(@low, @high - width)
   Span { low, high: low + width }
 }
+
+// Whether there are enough bins to spread a subtree of that height over. A taller one needs more
+// for each piece, so that its parts have room to spare, and it's seldom spread out again.
+pub fn Span.has_room_for(self, height: Int) -> Bool {
+  @high - @low >= (1 << (2 * min(height, bin_bits / 2)))
+}

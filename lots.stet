@@ -425,6 +425,7 @@ fn Queue.remove_selected(edit self, selection: Selection, at: Int, amount: Int) 
   while next < end {
     found = @contents.find(selection, next, end) else break
     _ = @contents.remove(found.at, found.piece.quantity())
+    if selection is not :everything { @contents.relieve(found.bin) }
     next = found.at
     end -= found.piece.quantity()
     add_joining(edit removed, found.piece)

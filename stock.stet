@@ -4,7 +4,7 @@
 // Positions count units from the front. Callers check them, and check that the quantity will still
 // fit in an Int.
 
-import ./bins { all_bins }
+import ./bins { Bin, all_bins }
 import ./index { Gap, Index }
 import ./pieces { Piece, Unit, continues_at, is_joined, push_keeps_joined, units_around, units_of }
 import ./selections { Selection }
@@ -39,6 +39,11 @@ pub fn Stock.search(self, selection: Selection, wanted: Int, from: End) -> Searc
 pub fn Stock.find(self, selection: Selection, from: Int, to: Int) -> Found? {
   var gap = Gap {}
   @tree.find(selection, from, to, all_bins, @index, edit gap)
+}
+
+// If many pieces share this bin, spreads them out, so that no later search has to go through them.
+pub fn Stock.relieve(edit self, bin: Bin) {
+  _ = @tree.relieve(bin, all_bins, edit @index)  // The whole tree always has room.
 }
 
 // Inserts a piece so that it starts at `at`. If that's inside another piece, it cuts that in two.

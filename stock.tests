@@ -43,3 +43,39 @@ test "the index lists just the bins that hold a selection, and ends up empty" (
   _ = stock.remove(0, stock.quantity())
   expect stock.index == Index()
 }
+
+// Returns a bin that the most pieces share, and their number.
+fn Stock.fullest_bin(self) -> (Bin, Int) {
+  var sizes = Map<Bin, Int>(), at = 0
+  for piece in @read(0, @quantity()) {
+    sizes.increment(@tree.bins_at(at, all_bins).high)
+    at += piece.quantity()
+  }
+
+  sizes.into_list().max_by(entry => entry.1) else never
+}
+
+test "relieving a crowded bin spreads out its pieces, and the index follows them" {
+  var stock = Stock()
+  stock.insert(0, Lot(0, "g0", 5000).whole())
+  stock.insert(0, Lot(1, "g1", 5000).whole())
+
+  // These are between the two lots, inside one, and all along one.
+  (start, step) = each((5000, 0), (2500, 0), (1, 7))
+  for round in 0..3 {
+    for n in 200 * round..200 * (round + 1) {
+      stock.insert(start + n * step, Lot(n, "g{n % 3}", 2).whole())
+    }
+
+    before = stock.read(0, stock.quantity())
+    (bin, crowd) = stock.fullest_bin()
+    if round == 0 { expect crowd > 150 }
+    stock.relieve(bin)
+    expect stock.fullest_bin().1 <= 40
+    expect stock.read(0, stock.quantity()) == before
+    for selection in [Selection.id(1), :id(77), :label("g2")] { stock.expect_indexed(selection) }
+  }
+
+  _ = stock.remove(0, stock.quantity())
+  expect stock.index == Index()
+}

@@ -327,6 +327,33 @@ fn Node.cut_out(edit self, from: Int, amount: Int) -> Piece {
   removed
 }
 
+// If many pieces share this bin, spreads out the smallest subtrees around them that have room.
+// Returns true if this one is crowded and has none, so that its parent has to be spread out.
+pub fn Tree.relieve(edit self, bin: Bin, span: Span, edit index: Index) -> Bool {
+  if @height <= small_height or not (span.low <= bin <= span.high) { return false }
+  if span.low == span.high { return true }
+
+  edit node = @root else never
+  is_crowded = node.left.relieve(bin, span.up_to(node.bin), edit index)
+    or node.right.relieve(bin, span.starting_at(node.bin), edit index)
+  if not is_crowded { return false }
+  if not span.has_room_for(@height) { return true }
+
+  @spread(span.part_for(@height), edit index)
+  false
+}
+
+// Moves the pieces to new bins, all over the span.
+fn Tree.spread(edit self, span: Span, edit index: Index) {
+  edit node = @root else return
+  bin = span.middle()
+  node.left.spread(span.up_to(bin), edit index)
+  index.add(node.piece.lot.value, node.bin, -node.piece.quantity())
+  index.add(node.piece.lot.value, bin, node.piece.quantity())
+  node.bin = bin
+  node.right.spread(span.starting_at(bin), edit index)
+}
+
 // Restores the balance, the quantity and the height after a change just below the root. The heights
 // of the root's subtrees may differ by up to 2.
 fn Tree.rebalance(edit self) {

@@ -10,7 +10,7 @@ const lots_held = 200_000
 const orders = 10_000
 const lot_size = 100
 
-// What a run may take for each piece that it returns. That's about ten times what the slowest run
+// What a run may take for each piece that it returns. That's several times what the slowest run
 // needs, and a tenth of what it costs to go through the stock once.
 const time_for_a_piece = 500us
 
