@@ -17,6 +17,8 @@ pub data Span { low: Bin, high: Bin }
 
 pub const all_bins = Span { low: -last_bin, high: last_bin }
 
+pub fn Span.has(self, bin: Bin) -> Bool { @low <= bin <= @high }
+
 pub fn Span.up_to(self, bin: Bin) -> Span { Span { ..self, high: bin } }
 
 pub fn Span.starting_at(self, bin: Bin) -> Span { Span { ..self, low: bin } }
@@ -26,6 +28,9 @@ pub fn Span.middle(self) -> Bin { (@low + @high) / 2 }
 // Returns the part of this span to lay out a subtree of that height in. It stays as near to 0 as it
 // can, which leaves room at both ends of the queue.
 pub fn Span.part_for(self, height: Int) -> Span {
+  proved require @low <= @high, height >= 0
+  claim @low <= result.low <= result.high <= @high
+
   width = min(@high - @low, 1 << (spacing_bits + min(height, bin_bits - spacing_bits)))
   low = (-width / 2).clamp(@low, @high - width)
   Span { low, high: low + width }
@@ -34,5 +39,7 @@ pub fn Span.part_for(self, height: Int) -> Span {
 // Whether there are enough bins to spread a subtree of that height over. A taller one needs more
 // for each piece, so that its parts have room to spare, and it's seldom spread out again.
 pub fn Span.has_room_for(self, height: Int) -> Bool {
+  proved require height >= 0
+
   @high - @low >= (1 << (2 * min(height, bin_bits / 2)))
 }

@@ -10,7 +10,7 @@ must only panic explicitly
 must terminate
 
 import ./pieces { is_joined, units_around, units_of, worth }
-import ./selections { all_or_none, selects_by_piece, selects_in_parts }
+import ./selections { all_or_none, none_if_absent, selects_by_piece, selects_in_parts }
 import ./stock { Stock }
 import ./tree
 
@@ -423,7 +423,33 @@ fn Queue.remove_selected(edit self, selection: Selection, at: Int, amount: Int) 
 
   var removed = List<Piece>(), next = at, end = at + amount
   while next < end {
-    found = @contents.find(selection, next, end) else break
+    spec done = next + at + amount - end
+    spec kept = before[..at] + selection.others(before[at..done])
+
+    invariant at <= next <= end <= at + amount
+    invariant units_of(removed) == selection.among(before[at..done]) and is_joined(removed)
+    invariant @units() == kept + before[done..]
+    invariant next == kept.size
+
+    spec passed = next + at + amount - end
+    found = @contents.find(selection, next, end) else {
+      proof none_if_absent(selection, @units(), next, end)
+      prove @units()[next..end] == before[passed..at + amount]
+      proof selects_in_parts(selection, before[at..passed], before[passed..at + amount])
+      break
+    }
+
+    spec start = passed + found.at - next
+    spec stop = start + found.piece.quantity()
+    proof none_if_absent(selection, @units(), next, found.at)
+    proof all_or_none(selection, found.piece)
+    prove @units()[next..found.at] == before[passed..start]
+    prove found.piece.units() == before[start..stop]
+    prove before[at..stop] == before[at..passed] + before[passed..start] + found.piece.units()
+    prove selection.among(before[at..stop])
+      == selection.among(before[at..passed]) + found.piece.units()
+    prove selection.others(before[at..stop])
+      == selection.others(before[at..passed]) + before[passed..start]
     _ = @contents.remove(found.at, found.piece.quantity())
     if selection is not :everything { @contents.relieve(found.bin) }
     next = found.at

@@ -34,6 +34,11 @@ pub spec fn Selection.others(self, units: [Unit]) -> [Unit] {
   units.filter(unit => not @matches(unit.lot))
 }
 
+// Whether none of the units at `from..to` is in the selection.
+pub spec fn Selection.is_absent(self, units: [Unit], from: Int, to: Int) -> Bool {
+  every i in max(from, 0)..min(to, units.size) { not @matches(units[i].lot) }
+}
+
 // For each piece that's in the selection, how many units come before it in the list.
 pub spec fn Selection.positions(self, list: [Piece]) -> [Int] {
   last = list.last() else return []
@@ -48,6 +53,13 @@ pub proof fn all_or_none(selection: Selection, piece: Piece) {
   } else {
     selection.among(piece.units()) == [] and selection.others(piece.units()) == piece.units()
   }
+}
+
+pub proof fn none_if_absent(selection: Selection, units: [Unit], from: Int, to: Int) {
+  require 0 <= from <= to <= units.size, selection.is_absent(units, from, to)
+
+  claim selection.among(units[from..to]) == []
+    and selection.others(units[from..to]) == units[from..to]
 }
 
 pub proof fn selects_in_parts(selection: Selection, first: [Unit], second: [Unit]) {

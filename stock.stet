@@ -5,10 +5,12 @@
 // fit in an Int.
 
 import ./bins { Bin, all_bins }
-import ./index { Gap, Index }
+import ./index { Gap, Index, Mark, lists_what_it_counts }
 import ./pieces { Piece, Unit, continues_at, is_joined, push_keeps_joined, units_around, units_of }
 import ./selections { Selection }
-import ./tree { End, Found, Search, Tree }
+import ./tree {
+  End, Found, Search, Tree, bins_change_nothing_else, is_in_order, marks_whole_piece, slots_of,
+}
 
 pub type Stock { tree: Tree, index: Index }
 
@@ -31,19 +33,28 @@ pub fn Stock.read(self, at: Int, amount: Int) -> List<Piece> {
 pub fn Stock.search(self, selection: Selection, wanted: Int, from: End) -> Search {
   proved require @is_valid(), wanted >= 0
 
+  proof lists_what_it_counts(@index, @tree.slots())
   var gap = Gap {}
   @tree.search(selection, wanted, from, all_bins, @index, edit gap)
 }
 
 // Returns a selection's first piece at `from..to`, trimmed to that range.
 pub fn Stock.find(self, selection: Selection, from: Int, to: Int) -> Found? {
+  proved require @is_valid(), 0 <= from <= to <= @quantity()
+
+  proof lists_what_it_counts(@index, @tree.slots())
   var gap = Gap {}
   @tree.find(selection, from, to, all_bins, @index, edit gap)
 }
 
 // If many pieces share this bin, spreads them out, so that no later search has to go through them.
 pub fn Stock.relieve(edit self, bin: Bin) {
+  proved require @is_valid()
+  claim @is_valid() and @units() == (old self).units()
+  claim if (old self).is_joined() { @is_joined() }
+
   _ = @tree.relieve(bin, all_bins, edit @index)  // The whole tree always has room.
+  proof bins_change_nothing_else(@tree, old @tree)
 }
 
 // Inserts a piece so that it starts at `at`. If that's inside another piece, it cuts that in two.
@@ -113,7 +124,13 @@ fn Stock.rejoin(edit self, at: Int) {
 
 // Like `insert`, but doesn't rejoin the piece with its neighbors.
 fn Stock.insert_piece(edit self, at: Int, take piece: Piece) {
+  proved require @is_valid(),
+    0 <= at <= @quantity(),
+    @quantity() + piece.quantity() <= Int.max_value()
+  claim @is_valid()
+
   bin = @tree.bins_at(at, all_bins).part_for(1).middle()
+  proof marks_whole_piece(piece, bin)
   @index.add(piece.lot.value, bin, piece.quantity())
   @tree.insert_piece(at, piece, bin)
 }
@@ -134,8 +151,7 @@ fn Stock.remove_pieces(edit self, at: Int, amount: Int) -> List<Piece> {
     invariant @tree.has_cuts_of(old @tree, at, amount - remaining)
     invariant if 0 < remaining < amount { (old @tree).is_cut(at + amount - remaining) }
 
-    (piece, bin) = @tree.remove_piece(at, remaining)
-    @index.add(piece.lot.value, bin, -piece.quantity())
+    piece = @remove_piece(at, remaining)
     proof push_keeps_joined(out, piece)
     remaining -= piece.quantity()
     out.push(piece)
@@ -144,10 +160,33 @@ fn Stock.remove_pieces(edit self, at: Int, amount: Int) -> List<Piece> {
   out
 }
 
+// Removes the units from `at` to the end of the piece that it's in, but no more than `most`.
+fn Stock.remove_piece(edit self, at: Int, most: Int) -> Piece {
+  proved require @is_valid(), 0 <= at < @quantity(), most >= 1
+  claim @is_valid()
+
+  (piece, bin) = @tree.remove_piece(at, most)
+  proof marks_whole_piece(piece, bin)
+  spec before = (old @tree).slots()
+  prove before == before[..at] + slots_of(piece, bin) + before[at + piece.quantity()..]
+  prove every mark: Mark {
+    mark.count_in(before) == mark.count_in(@tree.slots()) + mark.count_in(slots_of(piece, bin))
+  }
+
+  @index.add(piece.lot.value, bin, -piece.quantity())
+  piece
+}
+
 // The rest is only for the claims, and isn't compiled.
 
 pub spec fn Stock.units(self) -> [Unit] { @tree.units() }
 
-pub spec fn Stock.is_valid(self) -> Bool { @tree.is_valid() }
+// The index counts every unit that's held, in its true bin, and no others.
+pub spec fn Stock.is_valid(self) -> Bool {
+  @tree.is_valid()
+    and is_in_order(@tree.slots(), all_bins)
+    and @index.is_valid()
+    and @index.is_of(@tree.slots())
+}
 
 pub spec fn Stock.is_joined(self) -> Bool { @tree.is_joined() }

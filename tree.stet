@@ -6,7 +6,7 @@
 // A `span` holds all of a subtree's bins. It starts as `all_bins`, and narrows on the way down.
 
 import ./bins { Bin, Span }
-import ./index { Gap, Index }
+import ./index { Gap, Index, Mark, Slot }
 import ./pieces { Piece, Unit, continues_at, is_joined, push_keeps_joined, units_of }
 import ./selections { Selection, all_or_none, selects_in_parts }
 
@@ -96,6 +96,9 @@ pub fn Tree.search(
   edit gap: Gap,
 ) -> Search {
   proved require @is_valid(), wanted >= 0
+  proved require is_in_order(@slots(), span), index.is_valid(), index.lists(@slots())
+  proved require index.has_gap(selection, gap)
+  claim index.has_gap(selection, gap)
   claim result.found == min(wanted, selection.among(@units()).size)
   claim 0 <= result.found <= result.depth <= @quantity
   claim selection.among(from.nearest(@units(), result.depth)).size == result.found
@@ -104,9 +107,12 @@ pub fn Tree.search(
   node = @root else return Search { found: 0, depth: 0 }
   near_bin = if from == :front { span.low } else { span.high }
   if @height > small_height and not index.may_hold(selection, span, near_bin, edit gap) {
+    proof gap_holds_nothing(self, selection, span, index, gap)
     return Search { found: 0, depth: @quantity }
   }
 
+  proof subtrees_are_in_order(self, span)
+  proof subtrees_are_listed(self, index)
   near = if from == :front { node.left } else { node.right }
   far = if from == :front { node.right } else { node.left }
   near_span = if from == :front { span.up_to(node.bin) } else { span.starting_at(node.bin) }
@@ -197,9 +203,26 @@ pub fn Tree.find(
   index: Index,
   edit gap: Gap,
 ) -> Found? {
-  node = try @root
-  if not index.may_hold(selection, span, span.low, edit gap) { return none }
+  proved require @is_valid(), @quantity - Int.max_value() <= from <= min(to, @quantity), to >= 0
+  proved require is_in_order(@slots(), span), index.is_valid(), index.lists(@slots())
+  proved require index.has_gap(selection, gap)
+  claim index.has_gap(selection, gap)
+  claim if result is some(found) {
+    found.is_first(selection, @units(), max(from, 0), min(to, @quantity))
+  }
 
+  claim if result is none {
+    selection.is_absent(@units(), max(from, 0), min(to, @quantity))
+  }
+
+  node = try @root
+  if not index.may_hold(selection, span, span.low, edit gap) {
+    proof gap_holds_nothing(self, selection, span, index, gap)
+    return none
+  }
+
+  proof subtrees_are_in_order(self, span)
+  proof subtrees_are_listed(self, index)
   start = node.start()
   end = node.end()
   if from < start {
@@ -221,7 +244,9 @@ pub fn Tree.find(
 
 // Returns the bins that a piece could go in, if it were inserted at `at`.
 pub fn Tree.bins_at(self, at: Int, span: Span) -> Span {
-  proved require @is_valid()
+  proved require @is_valid(), 0 <= at <= @quantity
+  claim result.low == if at == 0 { span.low } else { @slots()[at - 1].bin }
+  claim result.high == if at == @quantity { span.high } else { @slots()[at].bin }
 
   node = @root else return span
   if at <= node.start() { return node.left.bins_at(at, span.up_to(node.bin)) }
@@ -234,6 +259,7 @@ pub fn Tree.insert_piece(edit self, at: Int, take piece: Piece, bin: Bin) {
   proved require @is_valid(), 0 <= at <= @quantity, @quantity + piece.quantity() <= Int.max_value()
   claim @is_valid() and @quantity == old @quantity + (old piece).quantity()
   claim @units() == (old self).units()[..at] + (old piece).units() + (old self).units()[at..]
+  claim @slots() == (old self).slots()[..at] + slots_of(old piece, bin) + (old self).slots()[at..]
   claim old @height <= @height <= old @height + 1
 
   // The piece's two ends are the only new cuts.
@@ -273,6 +299,8 @@ pub fn Tree.remove_piece(edit self, at: Int, most: Int) -> (Piece, Bin) {
   claim @is_valid() and @quantity == old @quantity - result.0.quantity()
   claim result.0.units() == (old self).units()[at..at + result.0.quantity()]
   claim @units() == (old self).units()[..at] + (old self).units()[at + result.0.quantity()..]
+  claim slots_of(result.0, result.1) == (old self).slots()[at..at + result.0.quantity()]
+  claim @slots() == (old self).slots()[..at] + (old self).slots()[at + result.0.quantity()..]
   claim old @height - 1 <= @height <= old @height + 1
   claim @is_cut(at) and @has_cuts_of(old self, at, result.0.quantity())
   claim result.0.quantity() == most or (old self).is_cut(at + result.0.quantity())
@@ -308,6 +336,12 @@ fn Node.cut_out(edit self, from: Int, amount: Int) -> Piece {
   claim result.units() == (old @piece).units()[from..from + amount]
   claim @piece.units() + @right.units()
     == (old @piece).units()[..from] + (old @piece).units()[from + amount..] + (old @right).units()
+  claim @bin == old @bin
+    and slots_of(result, @bin) == slots_of(old @piece, @bin)[from..from + amount]
+  claim slots_of(@piece, @bin) + @right.slots()
+    == slots_of(old @piece, @bin)[..from]
+      + slots_of(old @piece, @bin)[from + amount..]
+      + (old @right).slots()
   claim identical(@left, old @left) and @right.is_valid()
   claim old @right.height <= @right.height <= old @right.height + 1
   claim every cut in 1..=@right.quantity {
@@ -330,28 +364,47 @@ fn Node.cut_out(edit self, from: Int, amount: Int) -> Piece {
 // If many pieces share this bin, spreads out the smallest subtrees around them that have room.
 // Returns true if this one is crowded and has none, so that its parent has to be spread out.
 pub fn Tree.relieve(edit self, bin: Bin, span: Span, edit index: Index) -> Bool {
-  if @height <= small_height or not (span.low <= bin <= span.high) { return false }
+  proved require @is_valid(),
+    is_in_order(@slots(), span),
+    index.is_valid(),
+    index.includes(@slots())
+  claim @has_pieces_of(old self) and is_in_order(@slots(), span)
+  claim index.is_valid() and index.follows(old index, (old self).slots(), @slots())
+
+  if @height <= small_height or not span.has(bin) { return false }
   if span.low == span.high { return true }
 
+  proof subtrees_are_in_order(self, span)
   edit node = @root else never
   is_crowded = node.left.relieve(bin, span.up_to(node.bin), edit index)
     or node.right.relieve(bin, span.starting_at(node.bin), edit index)
+  proof subtrees_are_in_order(self, span)
+  spec relieved = self
   if not is_crowded { return false }
   if not span.has_room_for(@height) { return true }
 
+  proof bins_change_nothing_else(self, old self)
   @spread(span.part_for(@height), edit index)
+  proof same_pieces_carry_over(old self, relieved, self)
   false
 }
 
 // Moves the pieces to new bins, all over the span.
 fn Tree.spread(edit self, span: Span, edit index: Index) {
+  proved require span.low <= span.high, index.is_valid(), index.includes(@slots())
+  claim @has_pieces_of(old self) and is_in_order(@slots(), span)
+  claim index.is_valid() and index.follows(old index, (old self).slots(), @slots())
+
   edit node = @root else return
   bin = span.middle()
+  proof marks_whole_piece(node.piece, node.bin)
+  proof marks_whole_piece(node.piece, bin)
   node.left.spread(span.up_to(bin), edit index)
   index.add(node.piece.lot.value, node.bin, -node.piece.quantity())
   index.add(node.piece.lot.value, bin, node.piece.quantity())
   node.bin = bin
   node.right.spread(span.starting_at(bin), edit index)
+  proof subtrees_are_in_order(self, span)
 }
 
 // Restores the balance, the quantity and the height after a change just below the root. The heights
@@ -363,6 +416,7 @@ fn Tree.rebalance(edit self) {
     and node.right.is_balanced()
     and -2 <= node.lean() <= 2
   claim @is_valid() and @units() == (old self).units()
+  claim @slots() == (old self).slots()
   claim every cut in 0..=@quantity { @is_cut(cut) == (old self).is_cut(cut) }
   claim if (old self).root is some(node) {
     taller = max(node.left.height, node.right.height)
@@ -438,9 +492,52 @@ pub spec fn End.adding(self, block: [Unit], units: [Unit]) -> [Unit] {
   if self == :front { block + units } else { units + block }
 }
 
+// Whether the piece is what lies at its position, and is the selection's first at `from..to`.
+pub spec fn Found.is_first(self, selection: Selection, units: [Unit], from: Int, to: Int) -> Bool {
+  end = @at + @piece.units().size
+  0 <= from <= @at
+    and end <= to <= units.size
+    and units[@at..end] == @piece.units()
+    and selection.matches(@piece.lot.value)
+    and selection.is_absent(units, from, @at)
+}
+
 pub spec fn Tree.units(self) -> [Unit] {
   node = @root else return []
   node.left.units() + node.piece.units() + node.right.units()
+}
+
+pub spec fn Tree.slots(self) -> [Slot] {
+  claim result.size == @units().size
+
+  node = @root else return []
+  node.left.slots() + slots_of(node.piece, node.bin) + node.right.slots()
+}
+
+pub spec fn slots_of(piece: Piece, bin: Bin) -> [Slot] {
+  claim result.size == piece.end - piece.start
+  claim every slot in result { identical(slot, Slot { lot: piece.lot.value, bin }) }
+
+  piece.units().map(unit => Slot { lot: unit.lot, bin })
+}
+
+// Whether the bins are all in the span, and never fall from front to back.
+pub spec fn is_in_order(slots: [Slot], span: Span) -> Bool {
+  every j in 0..slots.size {
+    span.has(slots[j].bin) and every i in 0..j { slots[i].bin <= slots[j].bin }
+  }
+}
+
+// Whether the two trees differ only in their bins.
+pub spec fn Tree.has_pieces_of(self, other: Tree) -> Bool {
+  claim if identical(self, other) { result }
+
+  if @quantity != other.quantity or @height != other.height { return false }
+  node = @root else return other.root is none
+  other.root is some(twin)
+    and identical(node.piece, twin.piece)
+    and node.left.has_pieces_of(twin.left)
+    and node.right.has_pieces_of(twin.right)
 }
 
 pub spec fn Tree.is_valid(self) -> Bool {
@@ -506,6 +603,83 @@ proof fn subtrees_are_joined(tree: Tree) {
       and node.right.is_joined()
       and not continues_at(tree.units(), node.start())
       and not continues_at(tree.units(), node.end())
+  }
+}
+
+proof fn subtrees_are_in_order(tree: Tree, span: Span) {
+  claim if tree.root is some(node) {
+    is_in_order(tree.slots(), span)
+      == (span.has(node.bin)
+        and is_in_order(node.left.slots(), span.up_to(node.bin))
+        and is_in_order(node.right.slots(), span.starting_at(node.bin)))
+  }
+
+  if tree.root is some(node) {
+    start = node.left.slots().size
+    end = start + slots_of(node.piece, node.bin).size
+    prove tree.slots()[start].bin == node.bin
+    prove every i, slot in node.left.slots() { tree.slots()[i].bin == slot.bin }
+    prove every i, slot in node.right.slots() { tree.slots()[end + i].bin == slot.bin }
+  }
+}
+
+proof fn subtrees_are_listed(tree: Tree, index: Index) {
+  require index.lists(tree.slots())
+
+  claim if tree.root is some(node) {
+    index.lists(node.left.slots()) and index.lists(node.right.slots())
+  }
+}
+
+proof fn gap_holds_nothing(tree: Tree, selection: Selection, span: Span, index: Index, gap: Gap) {
+  require is_in_order(tree.slots(), span), index.lists(tree.slots())
+  require index.has_gap(selection, gap), gap.before < span.low, span.high < gap.after
+
+  claim selection.among(tree.units()) == []
+    and selection.is_absent(tree.units(), 0, tree.units().size)
+
+  slots_are_units(tree)
+}
+
+proof fn slots_are_units(tree: Tree) {
+  claim every i, unit in tree.units() { identical(tree.slots()[i].lot, unit.lot) }
+
+  if tree.root is some(node) {
+    slots_are_units(node.left)
+    slots_are_units(node.right)
+  }
+}
+
+pub proof fn marks_whole_piece(piece: Piece, bin: Bin) {
+  claim every mark: Mark {
+    mark.count_in(slots_of(piece, bin))
+      == if mark.is_on(Slot { lot: piece.lot.value, bin }) { piece.quantity() } else { 0 }
+  }
+}
+
+pub proof fn bins_change_nothing_else(tree: Tree, other: Tree) {
+  require tree.has_pieces_of(other)
+
+  claim tree.units() == other.units()
+  claim tree.is_measured() == other.is_measured() and tree.is_balanced() == other.is_balanced()
+  claim if other.is_measured() {
+    every at in 0..=tree.quantity { tree.is_cut(at) == other.is_cut(at) }
+  }
+
+  if tree.root is some(node) and other.root is some(twin) {
+    bins_change_nothing_else(node.left, twin.left)
+    bins_change_nothing_else(node.right, twin.right)
+  }
+}
+
+proof fn same_pieces_carry_over(first: Tree, second: Tree, third: Tree) {
+  require second.has_pieces_of(first), third.has_pieces_of(second)
+
+  claim third.has_pieces_of(first)
+
+  if first.root is some(a) and second.root is some(b) and third.root is some(c) {
+    same_pieces_carry_over(a.left, b.left, c.left)
+    same_pieces_carry_over(a.right, b.right, c.right)
   }
 }
 
