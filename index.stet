@@ -143,9 +143,4 @@ pub proof fn lists_what_it_counts(index: Index, slots: [Slot]) {
   require index.is_of(slots)
 
   claim index.lists(slots)
-
-  prove every slot in slots { index.has(slot) } by {
-    prove Mark.id((slot.lot.id, slot.bin)).count_in(slots) > 0
-    prove Mark.label((hash_of(slot.lot.label), slot.bin)).count_in(slots) > 0
-  }
 }

@@ -33,7 +33,6 @@ pub fn Stock.read(self, at: Int, amount: Int) -> List<Piece> {
 pub fn Stock.search(self, selection: Selection, wanted: Int, from: End) -> Search {
   proved require @is_valid(), wanted >= 0
 
-  proof lists_what_it_counts(@index, @tree.slots())
   var gap = Gap {}
   @tree.search(selection, wanted, from, all_bins, @index, edit gap)
 }

@@ -79,7 +79,6 @@ pub fn Tally.keys_around(self, key: Pair) -> (Pair?, Pair?) {
     if block + 1 < @blocks.size { entries_around(@blocks, block + 1) }
   }
 
-  prove @blocks[block].get(at - 1) == @entries().get(place - 1)
   after = @blocks[block].get(at) else @blocks.get(block + 1)?.first()
   prove after == @entries().get(place)
   (@blocks[block].get(at - 1)?.key, after?.key)
@@ -125,7 +124,6 @@ fn Tally.resize(edit self, block: Int) {
     proof entries_around(@blocks, block + 1)
     next = @remove_block(block + 1)
     @blocks[block].append(next)
-    prove @blocks[..block] == earlier and @blocks[block + 1..] == (old @blocks)[block + 2..]
     proof entries_around(@blocks, block)
   }
 
@@ -180,10 +178,6 @@ proof fn count_is_found(entries: [Entry], key: Pair, place: Int) {
 
   claim count_in(entries, key)
     == if place > 0 and entries[place - 1].key == key { entries[place - 1].count } else { 0 }
-
-  prove count_in(entries[place..], key) == 0
-
-  if place > 0 { prove count_in(entries[..place - 1], key) == 0 }
 }
 
 proof fn entries_around(blocks: [List<Entry>], block: Int) {
@@ -201,8 +195,4 @@ proof fn blocks_are_in_order(blocks: [List<Entry>], i: Int, j: Int) {
     blocks[j].size > 0
 
   claim blocks[i][0].key < blocks[j][0].key
-
-  entries_around(blocks, i)
-  entries_around(blocks, j)
-  entries_around(blocks[..j], i)
 }

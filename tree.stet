@@ -112,7 +112,6 @@ pub fn Tree.search(
   }
 
   proof subtrees_are_in_order(self, span)
-  proof subtrees_are_listed(self, index)
   near = if from == :front { node.left } else { node.right }
   far = if from == :front { node.right } else { node.left }
   near_span = if from == :front { span.up_to(node.bin) } else { span.starting_at(node.bin) }
@@ -222,7 +221,6 @@ pub fn Tree.find(
   }
 
   proof subtrees_are_in_order(self, span)
-  proof subtrees_are_listed(self, index)
   start = node.start()
   end = node.end()
   if from < start {
@@ -612,22 +610,6 @@ proof fn subtrees_are_in_order(tree: Tree, span: Span) {
       == (span.has(node.bin)
         and is_in_order(node.left.slots(), span.up_to(node.bin))
         and is_in_order(node.right.slots(), span.starting_at(node.bin)))
-  }
-
-  if tree.root is some(node) {
-    start = node.left.slots().size
-    end = start + slots_of(node.piece, node.bin).size
-    prove tree.slots()[start].bin == node.bin
-    prove every i, slot in node.left.slots() { tree.slots()[i].bin == slot.bin }
-    prove every i, slot in node.right.slots() { tree.slots()[end + i].bin == slot.bin }
-  }
-}
-
-proof fn subtrees_are_listed(tree: Tree, index: Index) {
-  require index.lists(tree.slots())
-
-  claim if tree.root is some(node) {
-    index.lists(node.left.slots()) and index.lists(node.right.slots())
   }
 }
 
