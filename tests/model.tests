@@ -306,6 +306,23 @@ test "picks agree in a deep tree whose lots are cut up and mixed" {
   expect trial.queue.pieces().size > 64
 }
 
+// A long run of inserts at one spot crowds a bin, which the next order then spreads out.
+test "picks and recalls agree after many deliveries at one spot" {
+  var rng = random.new(each(1..=3)), trial = Trial(400, each(scales))
+  for _ in 0..10 {
+    trial.insert(0, :fresh(4))
+    at = rng.below(trial.units.size + 1)
+    for _ in 0..100 { trial.insert(at, :fresh([2, 3, 3, 6][rng.below(4)])) }
+    for _ in 0..10 {
+      trial.pick(any_wanted(edit rng), rng.below(30), End.all[rng.below(2)])
+      trial.expect_agreement()
+    }
+
+    trial.recall(any_wanted(edit rng))
+    trial.expect_agreement()
+  }
+}
+
 // What a move asks for, in the model's units.
 type Order = pick(Wanted, Amount, End) | draw(Amount, Amount)
 
