@@ -10,7 +10,7 @@ must only panic explicitly
 must terminate
 
 import ./pieces { is_joined, units_around, units_of, worth }
-import ./selections { all_or_none, none_if_absent, selects_by_piece, selects_in_parts }
+import ./selections { none_if_absent, selects_by_piece, selects_in_parts, selects_next }
 import ./stock { Stock }
 import ./tree
 
@@ -440,21 +440,16 @@ fn Queue.remove_selected(edit self, selection: Selection, at: Int, amount: Int) 
     }
 
     spec start = passed + found.at - next
-    spec stop = start + found.piece.quantity()
     proof none_if_absent(selection, @units(), next, found.at)
-    proof all_or_none(selection, found.piece)
     prove @units()[next..found.at] == before[passed..start]
-    prove found.piece.units() == before[start..stop]
-    prove before[at..stop] == before[at..passed] + before[passed..start] + found.piece.units()
-    prove selection.among(before[at..stop])
-      == selection.among(before[at..passed]) + found.piece.units()
-    prove selection.others(before[at..stop])
-      == selection.others(before[at..passed]) + before[passed..start]
+    proof selects_next(selection, before, at, passed, start, found.piece)
     _ = @contents.remove(found.at, found.piece.quantity())
-    if selection is not :everything { @contents.relieve(found.bin) }
     next = found.at
     end -= found.piece.quantity()
     add_joining(edit removed, found.piece)
+
+    // Taking everything passes over nothing, however crowded its bin is.
+    if selection is not :everything { @contents.relieve(found.bin) }
   }
 
   removed

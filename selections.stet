@@ -67,6 +67,29 @@ pub proof fn selects_in_parts(selection: Selection, first: [Unit], second: [Unit
   claim selection.others(first + second) == selection.others(first) + selection.others(second)
 }
 
+// Going on from `passed`, over other units and then a matching piece, adds just that piece.
+pub proof fn selects_next(
+  selection: Selection,
+  units: [Unit],
+  from: Int,
+  passed: Int,
+  start: Int,
+  piece: Piece,
+) {
+  spec end = start + piece.units().size
+  spec between = units[passed..start]
+
+  require 0 <= from <= passed <= start, end <= units.size, units[start..end] == piece.units()
+  require selection.among(between) == [], selection.others(between) == between
+  require selection.matches(piece.lot.value)
+
+  claim selection.among(units[from..end]) == selection.among(units[from..passed]) + piece.units()
+  claim selection.others(units[from..end]) == selection.others(units[from..passed]) + between
+
+  all_or_none(selection, piece)
+  prove units[from..end] == units[from..passed] + between + piece.units()
+}
+
 // Selecting whole pieces is the same as selecting their units.
 pub proof fn selects_by_piece(selection: Selection, list: [Piece]) {
   decreases list.size
