@@ -59,8 +59,6 @@ A position is a number of units from the front. Every list of pieces is in order
 
 A position or an amount that's negative or goes past the end fails with `OutOfRange`. `set_capacity` accepts any figure from the quantity that the queue holds up to the largest Int. Any other, including a negative one, fails with `BadCapacity { capacity, quantity }`, which are the figure that was asked for and what the queue holds. A call that fails changes nothing.
 
-In a queue of n pieces, a call takes O(log n) time for each piece that it adds or returns, whatever their quantities. `total` visits every piece, and `set_capacity` visits none. Working out a share, or rejoining two pieces, also goes through the lot's totals, which adds about 1 µs for each thousand. With a million lots, a push took about 0.3 µs, a small draw from the front 0.1 µs, and one from a random position 2 µs (test/million_lots.stet).
-
 ## Picks, recalls and moves
 A `Selection` is `:everything`, `:label(text)` or `:id(number)`. Labels are compared exactly, and an id selects every lot that has it, even lots that differ otherwise. An `End` is `:front` or `:back`.
 
@@ -87,7 +85,7 @@ fn main() {
 | Call | What it does |
 |-|-|
 | `quantity_of(selection)`, `total_of(selection, name)` | Says how much of the selection the queue holds, and what that carries of a total, as an i128. Both are 0 if nothing matches. |
-| `locate(selection)` | Returns a `Located { at, piece }` for each of its pieces, from front to back. |
+| `locate(selection)` | Returns a `Located { at, piece }` for each of its pieces, from front to back. The positions go stale when the queue changes. |
 | `pick(selection, amount, from)` | Removes that many matching units, the nearest to the end `from`, and returns their pieces. It passes over other units, and cuts a piece if it has to. The rest closes up in order. |
 | `recall(selection)` | Removes all of it, and returns it as a pick would. It never fails. |
 | `move(portion, edit target, to)` | Moves a portion to the end `to` of another queue, and returns its pieces. Unless all of it fits, it fails with `NoRoom`, which has the whole amount and the target's room. |
@@ -97,7 +95,28 @@ A `Portion` is `:pick(selection, amount, from)` or `:draw(at, amount)`, and stan
 
 A pick whose amount is negative, or more than the selection holds, fails with `Shortage { amount, held }`. If the source would refuse the pick or the draw, a move fails in the same way, even if the target lacks room too. A move that fails changes neither queue.
 
-A pick or a move that succeeds takes O(log n) time for each piece that it takes or forces out, and less for each that it passes over. There's no index, so each pick passes over those again. A question, a recall or a refused call may visit every piece. With a million lots, a small move from near an end took about 1 µs, and a question, a recall of a tenth or a pick of the farthest lot took 30 to 130 ms (test/million_orders.stet).
+## Time and memory
+A queue keeps an index of its labels and ids. So in a long run of picks, moves or recalls, the time follows the number of pieces that are taken, and not the stock that's left alone. That goes for either end, any number of labels and ids in any order. A push, an insert, a draw or a peek also takes time only for the pieces that it adds or returns, whatever their quantities, and `set_capacity` visits none. The time for each piece grows slowly with the stock: a push took less than twice as long with ten million lots as with one million.
+
+These were measured on a million lots, most of them by the scripts in test/.
+
+| Call | Time |
+|-|-|
+| A push | 0.5 µs, or 2.5 µs if the ids are scattered and the labels all differ |
+| A small draw from an end | 0.2 µs |
+| A small draw or an insert at a random position | 3 to 6 µs |
+| A small pick or move by label | 1 to 3 µs |
+| A pick or a recall of one lot by its id | 4 to 8 µs |
+| A recall of 100,000 lots | 140 ms |
+| A move of all the lots | 1 to 2 s |
+
+The index adds about 50 to 80 bytes for each piece, so a million lots with one total each took 300 MB in place of 240. It holds nothing for stock that has gone, and gives memory back as the queue shrinks.
+
+These uses are still slow:
+- **A question or a refused call may go through the whole queue.** `total`, `total_of` and `locate` always do, and `quantity_of` does for a common label. Each takes 30 to 100 ms on a million lots.
+- **The first order after a great many inserts or cuts in one place pays for them.** The index can't tell apart pieces that were cut from one piece, inserted inside it, or inserted one after another at one spot. The first pick, move or recall that takes one of them by its label or id sorts them all out, at 0.5 to 5 µs for each. That took 5 to 10 s on a stock that was built by a million inserts inside other lots, and later orders took the usual time. If inserts at one spot alternate with orders from it, those orders average up to 50 µs. Pushes at either end don't cause this.
+- **Very long labels and lists of totals.** Adding or removing a piece reads its label, which takes about 5 µs for 100 KB. Working out a share, or rejoining two pieces, goes through the lot's totals, which adds about 1 µs for each thousand.
+- **Labels that were made to have the same xxHash.** An order for one of them passes over the others' pieces. Its answer is still right.
 
 ## What to watch for
 - **Give each delivery its own id.** Two that match in id, label, quantity and totals are the same lot, and their pieces rejoin. A lot that's rebuilt with its totals in another order, as a database might return them, doesn't rejoin the original.
@@ -119,6 +138,7 @@ A pick or a move that succeeds takes O(log n) time for each piece that it takes 
 - A piece's share depends only on its lot and its offsets, so many small draws cost what one draw of the same stretch would. Each piece's share is less than 1 from its exact proportion, but the sum for several separate pieces can be further off.
 - `quantity_of` and `total_of` count exactly the selection's units. `locate` lists just the queue's matching pieces, in order, each at the position where it starts.
 - A pick takes exactly the amount asked for, only from its selection, and never leaves a matching unit that's nearer its end than one that it took. A recall takes all of its selection. Both leave everything else in order.
+- The index counts exactly the units that the queue holds, whatever calls came before. So it never hides a matching unit, and has no entry for stock that has gone.
 - A move takes just what that pick or draw would, returns it, and adds it to the chosen end of the target in the same order. If it's refused, neither queue changes. It only fails with `NoRoom` if the source could have supplied it.
 - After a move, the two queues and what was forced out hold exactly the units and totals that the two queues held before (proved.stet).
 - A queue never holds more than its capacity. A displacing push or move forces out no more than it has to, and returns all of it.
@@ -135,6 +155,8 @@ No proof covers running out of memory or stack, though the recursion only follow
 
 ## What's only tested
 - The text that a failure or a piece is printed as.
-- That a push, insert, draw, peek or change of capacity doesn't visit every piece (test/million_lots.stet), and that a pick or a move doesn't visit those beyond its reach (test/million_orders.stet). The times above are only measured.
+- That a push, insert, draw, peek or change of capacity doesn't visit every piece (test/million_lots.stet).
+- That a run of picks, moves or recalls takes time only for what it takes (test/million_orders.stet, test/repeated_orders.stet and test/mixed_orders.stet).
+- That the index's storage shrinks along with its entries (tally.tests). The times and sizes above are only measured.
 
 Beside the proofs, tests/model.tests checks every call on a queue against a plain list of units, with quantities from 1 to nearly the largest Int.
