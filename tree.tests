@@ -1,9 +1,6 @@
 import ./bins { all_bins }
+import ./helpers { outline }
 import ./pieces { Lot }
-
-fn Tree.labels(self) -> Text {
-  @read(0, @quantity).map(piece => "{piece.lot.label}{piece.start}-{piece.end}").join(" ")
-}
 
 fn Tree.bins(self) -> List<Int> {
   node = @root else return []
@@ -34,7 +31,7 @@ test "an insert inside a piece cuts it in two" {
   tree.insert(0, Lot(1, "a", 5).whole())
   tree.insert(5, Lot(2, "b", 2).whole())
   tree.insert(3, Lot(3, "c", 4).whole())
-  expect tree.labels() == "a0-3 c0-4 a3-5 b0-2"
+  expect outline(tree.read(0, tree.quantity)) == "A[0..3] C[0..4] A[3..5] B[0..2]"
 }
 
 test "the tree stays balanced wherever pieces go in" {

@@ -1,55 +1,44 @@
 // Examples of questions, picks, recalls and moves, mostly on one small stock.
 
-import lots { End, Lot, NoRoom, OutOfRange, Piece, Portion, Queue, Selection, Shortage }
-
-fn lot(id: Int, label: Str, quantity: Int, cost: Int = 0) -> Piece {
-  Lot(id, label, quantity, [("cost", cost)]).whole()
-}
-
-// The lots with the ids 1 to 4 are called A to D.
-fn name(piece: Piece) -> Text {
-  "{["A", "B", "C", "D"][piece.lot.id - 1]}[{piece.start}..{piece.end}]"
-}
-
-fn outline(list: [Piece]) -> Text { list.map(name).join(" ") }
+import lots { End, NoRoom, OutOfRange, Portion, Queue, Selection, Shortage }
+import ../helpers { holding, lot, lot_a, lot_b, lot_c, outline }
 
 fn places(queue: Queue, selection: Selection) -> Text {
-  queue.locate(selection).map(found => "{name(found.piece)} at {found.at}").join(", ")
+  queue.locate(selection).map(found => "{outline([found.piece])} at {found.at}").join(", ")
 }
 
-fn holding(list: [Piece], capacity: Int = Int.max_value()) -> Queue {
-  var queue = Queue(capacity)
-  for piece in list { queue.push_back(piece) }
-  queue
-}
-
-fn stocked() -> Queue {
-  a = lot(1, "red", 6, 100)
-  b = lot(2, "blue", 4, 50)
-  holding([a.slice(0, 2), b.slice(0, 1), lot(3, "red", 5, 33), b.slice(1, 4), a.slice(2, 6)])
+// Returns a queue in which the red lot A and the blue lot B are each in two pieces.
+fn mixed_stock() -> Queue {
+  holding([
+    lot_a().slice(0, 2),
+    lot_b().slice(0, 1),
+    lot_c(),
+    lot_b().slice(1, 4),
+    lot_a().slice(2, 6),
+  ])
 }
 
 test "a label selects the pieces of every lot that has it" {
-  stock = stocked()
+  stock = mixed_stock()
   expect stock.quantity_of(:label("red")) == 11 and stock.total_of(:label("red"), "cost") == 133
   expect places(stock, :label("red")) == "A[0..2] at 0, C[0..5] at 3, A[2..6] at 11"
 }
 
 test "the pieces of an id are located one by one, since they don't meet" {
-  stock = stocked()
+  stock = mixed_stock()
   expect stock.quantity_of(:id(2)) == 4 and stock.total_of(:id(2), "cost") == 50
   expect places(stock, :id(2)) == "B[0..1] at 2, B[1..4] at 8"
 }
 
 test "everything is the whole queue" {
-  stock = stocked()
+  stock = mixed_stock()
   expect stock.quantity_of(:everything) == 15 and stock.total_of(:everything, "cost") == 183
   expect places(stock, :everything)
     == "A[0..2] at 0, B[0..1] at 2, C[0..5] at 3, B[1..4] at 8, A[2..6] at 11"
 }
 
 test "a selection that matches nothing has 0, 0 and no pieces" {
-  stock = stocked()
+  stock = mixed_stock()
   selection = each(Selection.label("Red"), :label("red "), :label("re"), :label(""), :id(4))
   expect stock.quantity_of(selection) == 0 and stock.total_of(selection, "cost") == 0
   expect stock.locate(selection).is_empty()
@@ -71,7 +60,7 @@ test "a selection's sums are exact at the largest quantities and totals" {
 }
 
 test "a pick from the front passes over other lots, which then rejoin" {
-  var stock = stocked()
+  var stock = mixed_stock()
   picked = stock.pick(:label("red"), 8, from: :front)
   expect outline(picked) == "A[0..2] C[0..5] A[2..3]"
   expect picked.map(piece => piece.share("cost")) == [33, 33, 17]
@@ -79,7 +68,7 @@ test "a pick from the front passes over other lots, which then rejoin" {
 }
 
 test "a pick from the back still returns its pieces from front to back" {
-  var stock = stocked()
+  var stock = mixed_stock()
   picked = stock.pick(:label("red"), 6, from: :back)
   expect outline(picked) == "C[3..5] A[2..6]"
   expect picked.map(piece => piece.share("cost")) == [14, 67]
@@ -87,26 +76,26 @@ test "a pick from the back still returns its pieces from front to back" {
 }
 
 test "the pieces that a pick brings together rejoin" {
-  var stock = stocked()
+  var stock = mixed_stock()
   (from, picked) = each((End.front, "A[0..5]"), (End.back, "A[1..6]"))
   expect outline(stock.pick(:id(1), 5, from)) == picked
 }
 
 test "a pick of more than its selection holds, or of less than nothing, is a shortage" {
-  var stock = stocked()
+  var stock = mixed_stock()
   amount = each(12, -1, Int.max_value(), Int.min_value())
   expect stock.pick(:label("red"), amount, each(End.all)) fails Shortage { amount, held: 11 }
-  expect stock.pieces() == stocked().pieces()
+  expect stock.pieces() == mixed_stock().pieces()
 }
 
 test "a pick of 0 returns nothing and cuts nothing" {
-  var stock = stocked()
+  var stock = mixed_stock()
   expect stock.pick(:label(each("green", "red")), 0, each(End.all)).is_empty()
-  expect stock.pieces() == stocked().pieces()
+  expect stock.pieces() == mixed_stock().pieces()
 }
 
 test "a recall returns all of a lot as one piece, and then finds nothing" {
-  var stock = stocked()
+  var stock = mixed_stock()
   expect outline(stock.recall(:id(1))) == "A[0..6]"
   expect outline(stock.pieces()) == "B[0..1] C[0..5] B[1..4]"
   expect stock.recall(:id(1)).is_empty()
@@ -131,7 +120,7 @@ test "a recall returns both copies of units that were pushed twice" {
 fn oldest_red(amount: Int) -> Portion { :pick(:label("red"), amount, :front) }
 
 test "what's moved to either end of a target rejoins there" {
-  var stock = stocked(), target = Queue(6)
+  var stock = mixed_stock(), target = Queue(6)
   expect outline(stock.move(:draw(11, 4), edit target, to: :back)) == "A[2..6]"
   expect outline(stock.move(:pick(:id(1), 2, :front), edit target, to: :front)) == "A[0..2]"
   expect outline(target.pieces()) == "A[0..6]"
@@ -139,7 +128,7 @@ test "what's moved to either end of a target rejoins there" {
 }
 
 test "a move keeps its order, whichever ends are used" {
-  var stock = stocked(), target = holding([lot(4, "green", 3, 10)])
+  var stock = mixed_stock(), target = holding([lot(4, "green", 3, 10)])
   (from, block) = each((End.front, "A[0..2] C[0..4]"), (End.back, "C[3..5] A[2..6]"))
   (to, held) = each((End.front, "{block} D[0..3]"), (End.back, "D[0..3] {block}"))
   expect outline(stock.move(:pick(:label("red"), 6, from), edit target, to)) == block
@@ -147,7 +136,7 @@ test "a move keeps its order, whichever ends are used" {
 }
 
 test "a move is refused whole, for the source's reason before the target's" {
-  var stock = stocked(), target = Queue(7)
+  var stock = mixed_stock(), target = Queue(7)
   to = each(End.all)
   expect stock.move(oldest_red(8), edit target, to) fails NoRoom { amount: 8, room: 7 }
   expect stock.move(:draw(7, 8), edit target, to) fails NoRoom { amount: 8, room: 7 }
@@ -165,17 +154,17 @@ test "a move is refused whole, for the source's reason before the target's" {
     quantity: 15,
   }
 
-  expect stock.pieces() == stocked().pieces() and target.quantity() == 0
+  expect stock.pieces() == mixed_stock().pieces() and target.quantity() == 0
 }
 
 test "a move of 0 fits a full target, and cuts nothing" {
-  var stock = stocked(), target = holding([lot(4, "green", 3)], capacity: 3)
+  var stock = mixed_stock(), target = holding([lot(4, "green", 3)], capacity: 3)
   expect stock.move(each(oldest_red(0), :draw(1, 0)), edit target, each(End.all)).is_empty()
-  expect stock.pieces() == stocked().pieces() and outline(target.pieces()) == "D[0..3]"
+  expect stock.pieces() == mixed_stock().pieces() and outline(target.pieces()) == "D[0..3]"
 }
 
 test "a displacing move forces out the target's other end, and then its own units" {
-  var stock = stocked(), target = holding([lot(4, "green", 3, 10)], capacity: 5)
+  var stock = mixed_stock(), target = holding([lot(4, "green", 3, 10)], capacity: 5)
   (to, displaced, held) = each(
     (End.back, "D[0..3] A[0..2] C[0..1]", "C[1..5] A[2..3]"),
     (End.front, "C[3..5] A[2..3] D[0..3]", "A[0..2] C[0..3]"),
@@ -188,7 +177,7 @@ test "a displacing move forces out the target's other end, and then its own unit
 }
 
 test "a displacing move that's refused, or is of 0, forces nothing out" {
-  var stock = stocked(), target = holding([lot(4, "green", 3)], capacity: 3)
+  var stock = mixed_stock(), target = holding([lot(4, "green", 3)], capacity: 3)
   to = each(End.all)
   expect stock.move_displacing(oldest_red(12), edit target, to) fails Shortage {
     amount: 12,
@@ -203,13 +192,13 @@ test "a displacing move that's refused, or is of 0, forces nothing out" {
 
   moved = stock.move_displacing(oldest_red(0), edit target, to)
   expect moved.taken.is_empty() and moved.displaced.is_empty()
-  expect stock.pieces() == stocked().pieces() and outline(target.pieces()) == "D[0..3]"
+  expect stock.pieces() == mixed_stock().pieces() and outline(target.pieces()) == "D[0..3]"
 }
 
 test "a target with no capacity passes a whole move through" {
-  var stock = stocked(), target = Queue(0)
+  var stock = mixed_stock(), target = Queue(0)
   moved = stock.move_displacing(:draw(0, 15), edit target, each(End.all))
-  expect moved.taken == stocked().pieces() and moved.displaced == moved.taken
+  expect moved.taken == mixed_stock().pieces() and moved.displaced == moved.taken
   expect stock.quantity() == 0 and target.quantity() == 0
 }
 
