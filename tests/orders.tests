@@ -1,6 +1,6 @@
 // Examples of questions, picks, recalls and moves, mostly on one small stock.
 
-import lots { End, NoRoom, OutOfRange, Portion, Queue, Selection, Shortage }
+import lots { End, NoRoom, OutOfRange, Portion, Queue, Selection, Shortage, sum_shares }
 import ../helpers { holding, lot, lot_a, lot_b, lot_c, outline }
 
 fn places(queue: Queue, selection: Selection) -> Text {
@@ -210,4 +210,67 @@ test "the largest move displaces the largest contents" {
   expect stock.move(oldest_red(most), edit target, to) fails NoRoom { amount: most, room: 0 }
   moved = stock.move_displacing(oldest_red(most), edit target, to)
   expect moved.displaced == [lot(4, "green", most)] and target.pieces() == block
+}
+
+test "what a move forces out of the back rejoins the part of it that passes through" {
+  a = lot(1, "a", 20, 100)
+  var source = holding([lot(2, "b", 2, 7), a.slice(10, 17)])
+  var target = holding([a.slice(17, 20)], capacity: 4)
+  moved = source.move_displacing(:draw(0, 9), edit target, to: :front)
+  expect outline(moved.taken) == "B[0..2] A[10..17]"
+  expect outline(moved.displaced) == "A[12..20]" and sum_shares(moved.displaced, "cost") == 40
+  expect outline(target.pieces()) == "B[0..2] A[10..12]" and target.total("cost") == 17
+}
+
+test "what a move forces out of the front rejoins the part of it that passes through" {
+  a = lot(1, "a", 20, 100)
+  var source = holding([a.slice(3, 10), lot(2, "b", 2, 7)])
+  var target = holding([a.slice(0, 3)], capacity: 4)
+  moved = source.move_displacing(:draw(0, 9), edit target, to: :back)
+  expect outline(moved.taken) == "A[3..10] B[0..2]"
+  expect outline(moved.displaced) == "A[0..8]" and sum_shares(moved.displaced, "cost") == 40
+  expect outline(target.pieces()) == "A[8..10] B[0..2]" and target.total("cost") == 17
+}
+
+test "a lot that's dealt to two queues in turn can leave all of its cost in one" {
+  var source = holding([lot(1, "a", 1000, 500)]), first = Queue(), second = Queue()
+  while source.quantity() > 0 {
+    _ = source.move(:draw(0, 1), edit first, to: :back)
+    _ = source.move(:draw(0, 1), edit second, to: :back)
+  }
+
+  expect first.pieces().size == 500 and first.total("cost") == 0
+  expect second.pieces().size == 500 and second.total("cost") == 500
+}
+
+test "a pick and a recall find every piece of a lot that was cut many times" {
+  var stock = holding([lot(1, "a", 1000, 999)])
+  for at in 1..=300 { _ = stock.draw(at, 1) }
+  expect stock.pieces().size == 301
+
+  picked = stock.pick(:id(1), 3, :front)
+  expect outline(picked) == "A[0..1] A[2..3] A[4..5]"
+  expect picked.map(piece => piece.share("cost")) == [0, 1, 1]
+  recalled = stock.recall(:label("a"))
+  expect recalled.size == 298 and sum_shares(recalled, "cost") == 697
+  expect stock.pieces().is_empty()
+}
+
+test "the extreme ids and blank labels are found, and a copy of the queue keeps its own stock" {
+  usual = List.filled_by(100, n => lot(n + 1, "g", 2))
+  lowest = lot(Int.min_value(), "", 3)
+  highest = lot(Int.max_value(), " ", 3)
+  var stock = holding(usual)
+  stock.insert(51, lowest)
+  stock.insert(150, highest)
+  var copied = copy stock
+
+  expect stock.pick(:id(Int.min_value()), 1, :back) == [lowest.slice(2, 3)]
+  expect stock.recall(:label("")) == [lowest.slice(0, 2)]
+  expect stock.recall(:id(Int.max_value())) == [highest]
+  expect stock.pieces() == usual
+
+  expect copied.recall(:label("")) == [lowest]
+  expect copied.recall(:label(" ")) == [highest]
+  expect stock.quantity() == 200
 }
