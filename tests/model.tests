@@ -3,7 +3,9 @@
 // To reach large quantities, a trial has a scale: each of the model's units stands for that many of
 // the queue's. A cut is then the same fraction of its lot, so the costs don't change.
 
-import lots { End, Lot, Piece, Portion, Queue, Selection, Shortage, sum_shares }
+import lots {
+  BadCapacity, End, Lot, NoRoom, OutOfRange, Piece, Portion, Queue, Selection, Shortage, sum_shares,
+}
 import random
 
 // The model's lots are numbered by their place in this list of (quantity, cost). The first five
@@ -14,8 +16,11 @@ fn label_of(lot: Int) -> Str {
   if lot < 5 { "oil" } else { "gas" }
 }
 
-// At the last of these, a queue of 400 of the model's units is nearly as large as an Int.
-const scales: List<Int> = [1, 1_000_003, Int.max_value() / 400]
+// No trial holds more of the model's units than this.
+const most_units = 400
+
+// At the last of these, a queue of `most_units` is nearly as large as an Int.
+const scales: List<Int> = [1, 1_000_003, Int.max_value() / most_units]
 
 data Unit { lot: Int, offset: Int }
 data Run { lot: Int, start: Int, end: Int }
@@ -66,16 +71,17 @@ fn Wanted.has(self, unit: Unit) -> Bool {
 // A new lot, or one of the pieces that have come out of the queue so far.
 type Source = fresh(Small) | loose(Small)
 
-type Step =
-  | insert(Amount, Source)
-  | push(End, Source)
-  | displace(End, Source)
-  | draw(Amount, Amount)
-  | draw_end(End, Amount)
-  | pick(Wanted, Amount, End)
-  | recall(Wanted)
-  | leave_room(Amount)
+// What a move asks for, in the model's units.
+type Order = pick(Wanted, Amount, End) | draw(Amount, Amount)
 
+fn Order.portion(self, scale: Int) -> Portion {
+  match self {
+    :pick(wanted, amount, from) => :pick(wanted.selection(), amount * scale, from)
+    :draw(at, amount) => :draw(at * scale, amount * scale)
+  }
+}
+
+// A queue, and the model that it should agree with.
 type Trial {
   queue: Queue,
   capacity: Int,
@@ -86,12 +92,6 @@ type Trial {
 
 fn Trial.new(capacity: Int, scale: Int) -> Trial {
   Trial { queue: Queue(capacity * scale), capacity, scale }
-}
-
-fn Trial.expect_same(self, pieces: [Piece], units: [Unit]) {
-  expect pieces.map(p => Run { lot: p.lot.id, start: p.start, end: p.end })
-    == runs(units).map(run => Run { ..run, start: run.start * @scale, end: run.end * @scale })
-  expect sum_shares(pieces, "cost") == units.sum(unit_cost)
 }
 
 fn Trial.fetch(self, source: Source) -> (Piece, List<Unit>) {
@@ -109,72 +109,56 @@ fn Trial.fetch(self, source: Source) -> (Piece, List<Unit>) {
   (piece, units)
 }
 
-// Checks that `pieces` are the model's units at `at`, and takes those out of the model.
-fn Trial.came_out(edit self, take pieces: List<Piece>, at: Int, amount: Int) {
-  @expect_same(pieces, @units[at..at + amount])
-  @units.remove_range(at, at + amount)
-  @loose.append(pieces)
+// The model's rules. These never touch the queue, and they fail just as it should.
+
+fn Trial.check_range(self, at: Int, amount: Int) {
+  if not (0 <= at <= at + amount <= @units.size) {
+    fail OutOfRange { at: at * @scale, amount: amount * @scale, quantity: @units.size * @scale }
+  }
 }
 
-fn Trial.went_in(edit self, at: Int, units: [Unit]) {
+fn Trial.position_of(self, end: End) -> Int {
+  if end == :front { 0 } else { @units.size }
+}
+
+fn Trial.add_units(edit self, at: Int, units: [Unit]) {
   for i, unit in units { @units.insert(at + i, unit) }
 }
 
-fn Trial.insert(edit self, at: Int, source: Source) {
-  (piece, units) = @fetch(source)
-  if at < 0 or at > @units.size {
-    expect @queue.insert(at * @scale, piece) fails lots.OutOfRange { .. }
-  } else if @units.size + units.size > @capacity {
-    expect @queue.insert(at * @scale, piece) fails lots.NoRoom { .. }
-  } else {
-    @queue.insert(at * @scale, piece)
-    @went_in(at, units)
+fn Trial.insert_units(edit self, at: Int, units: [Unit]) {
+  @check_range(at, 0)
+  room = @capacity - @units.size
+  if units.size > room {
+    fail NoRoom { amount: units.size * @scale, room: room * @scale }
   }
+
+  @add_units(at, units)
 }
 
-fn Trial.push(edit self, end: End, source: Source) {
-  (piece, units) = @fetch(source)
-  if @units.size + units.size > @capacity {
-    expect push(edit @queue, end, piece) fails lots.NoRoom { .. }
-  } else {
-    push(edit @queue, end, piece)
-    @went_in(if end == :front { 0 } else { @units.size }, units)
-  }
+// Adds units at one end, and returns those that it forces out of the other.
+fn Trial.displace_units(edit self, to: End, units: [Unit]) -> List<Unit> {
+  @add_units(@position_of(to), units)
+  excess = max(@units.size - @capacity, 0)
+  @draw_end_units(if to == :front { :back } else { :front }, excess)
 }
 
-fn Trial.displace(edit self, end: End, source: Source) {
-  (piece, units) = @fetch(source)
-  excess = max(@units.size + units.size - @capacity, 0)
-  if end == :front {
-    @went_in(0, units)
-    @came_out(@queue.push_front_displacing(piece), @units.size - excess, excess)
-  } else {
-    @went_in(@units.size, units)
-    @came_out(@queue.push_back_displacing(piece), 0, excess)
-  }
+fn Trial.draw_units(edit self, at: Int, amount: Int) -> List<Unit> {
+  @check_range(at, amount)
+  List.filled_by(amount, _ => @units.remove(at))
 }
 
-fn Trial.draw(edit self, at: Int, amount: Int) {
-  if at < 0 or amount < 0 or at + amount > @units.size {
-    expect @queue.peek(at * @scale, amount * @scale) fails lots.OutOfRange { .. }
-    expect @queue.draw(at * @scale, amount * @scale) fails lots.OutOfRange { .. }
-  } else {
-    @expect_same(@queue.peek(at * @scale, amount * @scale), @units[at..at + amount])
-    @came_out(@queue.draw(at * @scale, amount * @scale), at, amount)
-  }
+fn Trial.draw_end_units(edit self, end: End, amount: Int) -> List<Unit> {
+  @check_range(0, amount)
+  @draw_units(if end == :front { 0 } else { @units.size - amount }, amount)
 }
 
-fn Trial.draw_end(edit self, end: End, amount: Int) {
-  if amount < 0 or amount > @units.size {
-    expect draw(edit @queue, end, amount * @scale) fails lots.OutOfRange { .. }
-  } else {
-    at = if end == :front { 0 } else { @units.size - amount }
-    @came_out(draw(edit @queue, end, amount * @scale), at, amount)
-  }
-}
-
-// Takes a pick's units out of the model, one at a time, and returns them from front to back.
+// Takes a pick's units one at a time, and returns them from front to back.
 fn Trial.pick_units(edit self, wanted: Wanted, amount: Int, from: End) -> List<Unit> {
+  held = @units.count(unit => wanted.has(unit))
+  if not (0 <= amount <= held) {
+    fail Shortage { amount: amount * @scale, held: held * @scale }
+  }
+
   var picked = List<Unit>()
   for _ in 0..amount {
     if from == :front {
@@ -187,42 +171,42 @@ fn Trial.pick_units(edit self, wanted: Wanted, amount: Int, from: End) -> List<U
   picked
 }
 
-fn Trial.pick(edit self, wanted: Wanted, amount: Int, from: End) {
-  held = @units.count(unit => wanted.has(unit))
-  if amount < 0 or amount > held {
-    expect @queue.pick(wanted.selection(), amount * @scale, from) fails Shortage {
-      amount: amount * @scale,
-      held: held * @scale,
-    }
-  } else {
-    pieces = @queue.pick(wanted.selection(), amount * @scale, from)
-    units = @pick_units(wanted, amount, from)
-    @expect_same(pieces, units)
-    @loose.append(pieces)
+fn Trial.order_units(edit self, order: Order) -> List<Unit> {
+  match order {
+    :pick(wanted, amount, from) => @pick_units(wanted, amount, from)
+    :draw(at, amount) => @draw_units(at, amount)
   }
 }
 
-fn Trial.recall(edit self, wanted: Wanted) {
-  pieces = @queue.recall(wanted.selection())
-  @expect_same(pieces, @units.filter(unit => wanted.has(unit)))
-  @units.retain(unit => not wanted.has(unit))
+fn Trial.move_units(edit self, order: Order, edit target: Trial, to: End) -> List<Unit> {
+  before = copy @units
+  units = @order_units(order)
+  target.insert_units(target.position_of(to), units) catch e {
+    @units = before
+    fail e
+  }
+
+  units
+}
+
+// Comparing the queue with the model.
+
+fn Trial.expect_same(self, pieces: [Piece], units: [Unit]) {
+  expect pieces.map(p => Run { lot: p.lot.id, start: p.start, end: p.end })
+    == runs(units).map(run => Run { ..run, start: run.start * @scale, end: run.end * @scale })
+  expect sum_shares(pieces, "cost") == units.sum(unit_cost)
+}
+
+// Checks that the pieces that came out are these units, and keeps them to be put back later.
+fn Trial.came_out(edit self, take pieces: List<Piece>, units: [Unit]) {
+  @expect_same(pieces, units)
   @loose.append(pieces)
 }
 
-// Changes the capacity so that there's this much room. Generated amounts then fall on both sides of
-// what the queue holds, however much that is.
-fn Trial.leave_room(edit self, room: Int) {
-  held = @units.size
-  capacity = min(held + room, 400)  // No more would fit in an Int at the largest scale.
-  if room < 0 {
-    expect @queue.set_capacity(capacity * @scale) fails lots.BadCapacity {
-      capacity: capacity * @scale,
-      quantity: held * @scale,
-    }
-  } else {
-    expect @queue.set_capacity(capacity * @scale) == @capacity * @scale
-    @capacity = capacity
-  }
+// A failure's text gives its kind and all of its figures.
+fn refusal<T, E: Shown>(call: fn() -> T fails E) -> Text? {
+  _ = call() catch e { return "{e}" }
+  none
 }
 
 fn Trial.expect_answers(self, wanted: Wanted) {
@@ -252,6 +236,103 @@ fn Trial.expect_agreement(self) {
   for wanted in [Wanted.anything, :gas, :lot(0)] { @expect_answers(wanted) }
 }
 
+// Each of these makes one call on both the model and the queue, and compares their answers.
+
+fn Trial.insert(edit self, at: Int, source: Source) {
+  (piece, units) = @fetch(source)
+  expect refusal(() => @queue.insert(at * @scale, piece)) == refusal(() => @insert_units(at, units))
+}
+
+fn Trial.push(edit self, end: End, source: Source) {
+  (piece, units) = @fetch(source)
+  expect refusal(() => push(edit @queue, end, piece))
+    == refusal(() => @insert_units(@position_of(end), units))
+}
+
+fn Trial.displace(edit self, end: End, source: Source) {
+  (piece, units) = @fetch(source)
+  pieces = match end {
+    :front => @queue.push_front_displacing(piece)
+    :back => @queue.push_back_displacing(piece)
+  }
+
+  displaced = @displace_units(end, units)
+  @came_out(pieces, displaced)
+}
+
+fn Trial.draw(edit self, at: Int, amount: Int) {
+  units = @draw_units(at, amount) catch e {
+    expect refusal(() => @queue.peek(at * @scale, amount * @scale)) == "{e}"
+    expect refusal(() => @queue.draw(at * @scale, amount * @scale)) == "{e}"
+    return
+  }
+
+  @expect_same(@queue.peek(at * @scale, amount * @scale), units)
+  @came_out(@queue.draw(at * @scale, amount * @scale), units)
+}
+
+fn Trial.draw_end(edit self, end: End, amount: Int) {
+  units = @draw_end_units(end, amount) catch e {
+    expect refusal(() => draw(edit @queue, end, amount * @scale)) == "{e}"
+    return
+  }
+
+  @came_out(draw(edit @queue, end, amount * @scale), units)
+}
+
+fn Trial.pick(edit self, wanted: Wanted, amount: Int, from: End) {
+  units = @pick_units(wanted, amount, from) catch e {
+    expect refusal(() => @queue.pick(wanted.selection(), amount * @scale, from)) == "{e}"
+    return
+  }
+
+  @came_out(@queue.pick(wanted.selection(), amount * @scale, from), units)
+}
+
+fn Trial.recall(edit self, wanted: Wanted) {
+  @came_out(@queue.recall(wanted.selection()), @units.filter(unit => wanted.has(unit)))
+  @units.retain(unit => not wanted.has(unit))
+}
+
+// Changes the capacity so that there's this much room. Generated amounts then fall on both sides of
+// what the queue holds, however much that is.
+fn Trial.leave_room(edit self, room: Int) {
+  held = @units.size
+  capacity = min(held + room, most_units)
+  if room < 0 {
+    expect @queue.set_capacity(capacity * @scale) fails BadCapacity {
+      capacity: capacity * @scale,
+      quantity: held * @scale,
+    }
+  } else {
+    expect @queue.set_capacity(capacity * @scale) == @capacity * @scale
+    @capacity = capacity
+  }
+}
+
+fn Trial.move(edit self, order: Order, edit target: Trial, to: End) {
+  portion = order.portion(@scale)
+  units = @move_units(order, edit target, to) catch e {
+    expect refusal(() => @queue.move(portion, edit target.queue, to)) == "{e}"
+    return
+  }
+
+  @expect_same(@queue.move(portion, edit target.queue, to), units)
+}
+
+fn Trial.move_displacing(edit self, order: Order, edit target: Trial, to: End) {
+  portion = order.portion(@scale)
+  units = @order_units(order) catch e {
+    expect refusal(() => @queue.move_displacing(portion, edit target.queue, to)) == "{e}"
+    return
+  }
+
+  moved = @queue.move_displacing(portion, edit target.queue, to)
+  @expect_same(moved.taken, units)
+  displaced = target.displace_units(to, units)
+  target.came_out(moved.displaced, displaced)
+}
+
 fn push(edit queue: Queue, end: End, take piece: Piece) {
   if end == :front { queue.push_front(piece) } else { queue.push_back(piece) }
 }
@@ -260,27 +341,41 @@ fn draw(edit queue: Queue, end: End, amount: Int) -> List<Piece> {
   if end == :front { queue.draw_front(amount) } else { queue.draw_back(amount) }
 }
 
+// A call on one queue.
+type Step =
+  | insert(Amount, Source)
+  | push(End, Source)
+  | displace(End, Source)
+  | draw(Amount, Amount)
+  | draw_end(End, Amount)
+  | pick(Wanted, Amount, End)
+  | recall(Wanted)
+  | leave_room(Amount)
+
+fn Trial.run(edit self, step: Step) {
+  match step {
+    :insert(at, source) => @insert(at, source)
+    :push(end, source) => @push(end, source)
+    :displace(end, source) => @displace(end, source)
+    :draw(at, amount) => @draw(at, amount)
+    :draw_end(end, amount) => @draw_end(end, amount)
+    :pick(wanted, amount, from) => @pick(wanted, amount, from)
+    :recall(wanted) => @recall(wanted)
+    :leave_room(room) => @leave_room(room)
+  }
+}
+
 test "a queue agrees with a plain list of units" (size: Small, steps: List<Step>) {
   var trial = Trial(size * size, each(scales))
   for step in steps {
-    match step {
-      :insert(at, source) => trial.insert(at, source)
-      :push(end, source) => trial.push(end, source)
-      :displace(end, source) => trial.displace(end, source)
-      :draw(at, amount) => trial.draw(at, amount)
-      :draw_end(end, amount) => trial.draw_end(end, amount)
-      :pick(wanted, amount, from) => trial.pick(wanted, amount, from)
-      :recall(wanted) => trial.recall(wanted)
-      :leave_room(room) => trial.leave_room(room)
-    }
-
+    trial.run(step)
     trial.expect_agreement()
   }
 }
 
 // Generated lists of steps are short, so this one builds a tree that's several levels deep.
 test "it still agrees after many cuts and rejoins" {
-  var rng = random.new(each(1..=3)), trial = Trial(400, each(scales))
+  var rng = random.new(each(1..=3)), trial = Trial(most_units, each(scales))
   for _ in 0..1000 {
     at = rng.below(trial.units.size + 1)
     trial.draw(at, rng.below(6))
@@ -295,7 +390,7 @@ fn any_wanted(edit rng: random.Rng) -> Wanted {
 }
 
 test "picks agree in a deep tree whose lots are cut up and mixed" {
-  var rng = random.new(each(1..=3)), trial = Trial(400, each(scales))
+  var rng = random.new(each(1..=3)), trial = Trial(most_units, each(scales))
   for _ in 0..300 {
     trial.insert(rng.below(trial.units.size + 1), :fresh(rng.below(catalog.size)))
     trial.insert(rng.below(trial.units.size + 1), :loose(0))
@@ -308,7 +403,7 @@ test "picks agree in a deep tree whose lots are cut up and mixed" {
 
 // A long run of inserts at one spot crowds a bin, which the next order then spreads out.
 test "picks and recalls agree after many deliveries at one spot" {
-  var rng = random.new(each(1..=3)), trial = Trial(400, each(scales))
+  var rng = random.new(each(1..=3)), trial = Trial(most_units, each(scales))
   for _ in 0..10 {
     trial.insert(0, :fresh(4))
     at = rng.below(trial.units.size + 1)
@@ -323,103 +418,24 @@ test "picks and recalls agree after many deliveries at one spot" {
   }
 }
 
-// What a move asks for, in the model's units.
-type Order = pick(Wanted, Amount, End) | draw(Amount, Amount)
-
-fn Order.portion(self, scale: Int) -> Portion {
-  match self {
-    :pick(wanted, amount, from) => :pick(wanted.selection(), amount * scale, from)
-    :draw(at, amount) => :draw(at * scale, amount * scale)
-  }
-}
-
-// Takes an order's units out of the model, or fails as the source should.
-fn Trial.order_units(edit self, order: Order) -> List<Unit> {
-  match order {
-    :pick(wanted, amount, from) => {
-      held = @units.count(unit => wanted.has(unit))
-      if not (0 <= amount <= held) {
-        fail Shortage { amount: amount * @scale, held: held * @scale }
-      }
-
-      @pick_units(wanted, amount, from)
-    }
-    :draw(at, amount) => {
-      if not (0 <= at <= at + amount <= @units.size) {
-        quantity = @units.size * @scale
-        fail lots.OutOfRange { at: at * @scale, amount: amount * @scale, quantity }
-      }
-
-      List.filled_by(amount, _ => @units.remove(at))
-    }
-  }
-}
-
-// Makes a plain move in the two models, or fails as the move should.
-fn Trial.move_units(edit self, order: Order, edit target: Trial, to: End) -> List<Unit> {
-  before = copy @units
-  units = @order_units(order)
-  room = target.capacity - target.units.size
-  if units.size > room {
-    @units = before
-    fail lots.NoRoom { amount: units.size * @scale, room: room * @scale }
-  }
-
-  target.went_in(if to == :front { 0 } else { target.units.size }, units)
-  units
-}
-
-// A failure's text gives its kind and all of its figures.
-fn refusal<E: Shown>(call: fn() fails E) -> Text? {
-  call() catch e { return "{e}" }
-  none
-}
-
-fn Trial.move(edit self, order: Order, edit target: Trial, to: End) {
-  portion = order.portion(@scale)
-  units = @move_units(order, edit target, to) catch e {
-    expect refusal(() => { _ = @queue.move(portion, edit target.queue, to) }) == "{e}"
-    return
-  }
-
-  @expect_same(@queue.move(portion, edit target.queue, to), units)
-}
-
-fn Trial.move_displacing(edit self, order: Order, edit target: Trial, to: End) {
-  portion = order.portion(@scale)
-  units = @order_units(order) catch e {
-    expect refusal(() => { _ = @queue.move_displacing(portion, edit target.queue, to) }) == "{e}"
-    return
-  }
-
-  moved = @queue.move_displacing(portion, edit target.queue, to)
-  @expect_same(moved.taken, units)
-  target.went_in(if to == :front { 0 } else { target.units.size }, units)
-  excess = max(target.units.size - target.capacity, 0)
-  target.came_out(
-    moved.displaced,
-    if to == :front { target.units.size - excess } else { 0 },
-    excess,
-  )
-}
-
+// A move between two queues, or something that's done to them between moves.
 type Transfer =
-  | deliver(Amount, Source)
   | plain(Order, End)
   | displacing(Order, End)
-  | leave_room(Amount)
+  | in_source(Step)
+  | in_target(Step)
   | turn_around
 
 test "moves between two queues agree with two lists of units" (size: Small, steps: List<Transfer>) {
   scale = each(scales)
-  var source = Trial(400, scale), target = Trial(size * size / 4, scale)
+  var source = Trial(most_units, scale), target = Trial(size * size / 4, scale)
   for id in 0..catalog.size { source.insert(3 * id, :fresh(id)) }
   for step in steps {
     match step {
-      :deliver(at, piece) => source.insert(at, piece)
       :plain(order, to) => source.move(order, edit target, to)
       :displacing(order, to) => source.move_displacing(order, edit target, to)
-      :leave_room(room) => target.leave_room(room)
+      :in_source(call) => source.run(call)
+      :in_target(call) => target.run(call)
       :turn_around => swap(edit source, edit target)
     }
 
@@ -430,7 +446,7 @@ test "moves between two queues agree with two lists of units" (size: Small, step
 
 test "moves still agree after many trips there and back" {
   scale = each(scales)
-  var rng = random.new(1), source = Trial(400, scale), target = Trial(each(5, 60), scale)
+  var rng = random.new(1), source = Trial(most_units, scale), target = Trial(each(5, 60), scale)
   for _ in 0..500 {
     source.insert(rng.below(source.units.size + 1), :fresh(rng.below(catalog.size)))
     order: Order = if rng.below(2) == 0 {
