@@ -9,12 +9,12 @@ pub module
 must only panic explicitly
 must terminate
 
+import ./ends
 import ./pieces { is_joined, units_around, units_of, worth }
 import ./selections { none_if_absent, selects_by_piece, selects_in_parts, selects_next }
 import ./stock { Stock }
-import ./tree
 
-pub type End = tree.End
+pub type End = ends.End
 pub type Lot = pieces.Lot
 pub type LotError = pieces.LotError
 pub type Piece = pieces.Piece

@@ -5,11 +5,12 @@
 // fit in an Int.
 
 import ./bins { Bin, all_bins }
+import ./ends { End }
 import ./index { Gap, Index, Mark, lists_what_it_counts }
 import ./pieces { Piece, Unit, continues_at, is_joined, push_keeps_joined, units_around, units_of }
 import ./selections { Selection }
 import ./tree {
-  End, Found, Search, Tree, bins_change_nothing_else, is_in_order, marks_whole_piece, slots_of,
+  Found, Search, Tree, bins_change_nothing_else, is_in_order, marks_whole_piece, slots_of,
 }
 
 pub type Stock { tree: Tree, index: Index }

@@ -6,11 +6,10 @@
 // A `span` holds all of a subtree's bins. It starts as `all_bins`, and narrows on the way down.
 
 import ./bins { Bin, Span }
+import ./ends { End }
 import ./index { Gap, Index, Mark, Slot }
 import ./pieces { Piece, Unit, continues_at, is_joined, push_keeps_joined, units_of }
 import ./selections { Selection, all_or_none, selects_in_parts }
-
-pub type End = front | back
 
 // A subtree's quantity and height are stored beside the pointer to it, so that searching and
 // rebalancing never load a node that's off their path.
@@ -470,25 +469,6 @@ fn tree_of(take node: Box<Node>) -> Tree {
 }
 
 // The rest is only for the claims, and isn't compiled.
-
-// The `count` units that are nearest this end, from front to back.
-pub spec fn End.nearest(self, units: [Unit], count: Int) -> [Unit] {
-  require 0 <= count <= units.size
-
-  if self == :front { units[..count] } else { units[units.size - count..] }
-}
-
-// All but the `count` units that are nearest this end.
-pub spec fn End.beyond(self, units: [Unit], count: Int) -> [Unit] {
-  require 0 <= count <= units.size
-
-  if self == :front { units[count..] } else { units[..units.size - count] }
-}
-
-// The `units`, with a `block` added at this end.
-pub spec fn End.adding(self, block: [Unit], units: [Unit]) -> [Unit] {
-  if self == :front { block + units } else { units + block }
-}
 
 // Whether the piece is what lies at its position, and is the selection's first at `from..to`.
 pub spec fn Found.is_first(self, selection: Selection, units: [Unit], from: Int, to: Int) -> Bool {
