@@ -10,7 +10,7 @@ import ./tally { Pair, Tally }
 pub type Index { ids: Tally, labels: Tally }
 
 pub fn Index.new() -> Index {
-  claim result.is_valid() and result.is_of([])
+  claim result.is_valid() and result.counts_exactly([])
 
   Index { ids: Tally(), labels: Tally() }
 }
@@ -104,43 +104,47 @@ pub spec fn Index.count(self, mark: Mark) -> Int {
 
 pub spec fn Index.is_valid(self) -> Bool { @ids.is_valid() and @labels.is_valid() }
 
-// Whether it counts just these units, and so has nothing left over from any others.
-pub spec fn Index.is_of(self, slots: [Slot]) -> Bool {
+// This is what holds of a whole stock. It counts just these units, and so has nothing left over
+// from any others.
+pub spec fn Index.counts_exactly(self, slots: [Slot]) -> Bool {
   every mark: Mark { @count(mark) == mark.count_in(slots) }
 }
 
-// Whether it counts these units among others, and could count them in any other bins too.
-pub spec fn Index.includes(self, slots: [Slot]) -> Bool {
+// This is what moving a subtree to other bins needs. It counts these units among others, and could
+// count them in any other bins too.
+pub spec fn Index.counts_at_least(self, slots: [Slot]) -> Bool {
   every mark: Mark {
     0 <= @count(mark) - mark.count_in(slots) <= Int.max_value() - slots.size
   }
 }
 
-// Whether it's what the `earlier` index becomes when some of its units move to other bins.
-pub spec fn Index.follows(self, earlier: Index, before: [Slot], after: [Slot]) -> Bool {
+// Whether it's what the `earlier` index becomes when units change bins, from `before` to `after`.
+pub spec fn Index.is_updated_from(self, earlier: Index, before: [Slot], after: [Slot]) -> Bool {
   after.size == before.size and every mark: Mark {
     @count(mark) - mark.count_in(after) == earlier.count(mark) - mark.count_in(before)
   }
 }
 
-// Whether it has an entry for each of these units, by both its id and its label.
-pub spec fn Index.lists(self, slots: [Slot]) -> Bool {
-  every slot in slots { @has(slot) }
+// This is what a search needs. None of these units is missing, whatever the counts are.
+pub spec fn Index.has_entries_for(self, slots: [Slot]) -> Bool {
+  every slot in slots { @has_entry_for(slot) }
 }
 
-pub spec fn Index.has(self, slot: Slot) -> Bool {
+// Whether this unit's bin is listed under both its id and its label.
+pub spec fn Index.has_entry_for(self, slot: Slot) -> Bool {
   @count(:id((slot.lot.id, slot.bin))) > 0
     and @count(:label((hash_of(slot.lot.label), slot.bin))) > 0
 }
 
+// Whether no bin in the gap is listed for any lot that's in the selection.
 pub spec fn Index.has_gap(self, selection: Selection, gap: Gap) -> Bool {
   every slot: Slot {
-    not (@has(slot) and selection.matches(slot.lot) and gap.before < slot.bin < gap.after)
+    not (@has_entry_for(slot) and selection.matches(slot.lot) and gap.before < slot.bin < gap.after)
   }
 }
 
-pub proof fn lists_what_it_counts(index: Index, slots: [Slot]) {
-  require index.is_of(slots)
+pub proof fn exact_counts_have_entries(index: Index, slots: [Slot]) {
+  require index.counts_exactly(slots)
 
-  claim index.lists(slots)
+  claim index.has_entries_for(slots)
 }

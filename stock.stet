@@ -6,7 +6,7 @@
 
 import ./bins { Bin, all_bins }
 import ./ends { End }
-import ./index { Gap, Index, Mark, lists_what_it_counts }
+import ./index { Gap, Index, Mark, exact_counts_have_entries }
 import ./pieces { Piece, Unit, continues_at, is_joined, push_keeps_joined, units_around, units_of }
 import ./selections { Selection }
 import ./tree {
@@ -42,7 +42,7 @@ pub fn Stock.search(self, selection: Selection, wanted: Int, from: End) -> Searc
 pub fn Stock.find(self, selection: Selection, from: Int, to: Int) -> Found? {
   proved require @is_valid(), 0 <= from <= to <= @quantity()
 
-  proof lists_what_it_counts(@index, @tree.slots())
+  proof exact_counts_have_entries(@index, @tree.slots())
   var gap = Gap {}
   @tree.find(selection, from, to, all_bins, @index, edit gap)
 }
@@ -186,7 +186,7 @@ pub spec fn Stock.is_valid(self) -> Bool {
   @tree.is_valid()
     and is_in_order(@tree.slots(), all_bins)
     and @index.is_valid()
-    and @index.is_of(@tree.slots())
+    and @index.counts_exactly(@tree.slots())
 }
 
 pub spec fn Stock.is_joined(self) -> Bool { @tree.is_joined() }

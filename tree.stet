@@ -95,7 +95,7 @@ pub fn Tree.search(
   edit gap: Gap,
 ) -> Search {
   proved require @is_valid(), wanted >= 0
-  proved require is_in_order(@slots(), span), index.is_valid(), index.lists(@slots())
+  proved require is_in_order(@slots(), span), index.is_valid(), index.has_entries_for(@slots())
   proved require index.has_gap(selection, gap)
   claim index.has_gap(selection, gap)
   claim result.found == min(wanted, selection.among(@units()).size)
@@ -202,7 +202,7 @@ pub fn Tree.find(
   edit gap: Gap,
 ) -> Found? {
   proved require @is_valid(), @quantity - Int.max_value() <= from <= min(to, @quantity), to >= 0
-  proved require is_in_order(@slots(), span), index.is_valid(), index.lists(@slots())
+  proved require is_in_order(@slots(), span), index.is_valid(), index.has_entries_for(@slots())
   proved require index.has_gap(selection, gap)
   claim index.has_gap(selection, gap)
   claim if result is some(found) {
@@ -364,9 +364,9 @@ pub fn Tree.relieve(edit self, bin: Bin, span: Span, edit index: Index) -> Bool 
   proved require @is_valid(),
     is_in_order(@slots(), span),
     index.is_valid(),
-    index.includes(@slots())
+    index.counts_at_least(@slots())
   claim @has_pieces_of(old self) and is_in_order(@slots(), span)
-  claim index.is_valid() and index.follows(old index, (old self).slots(), @slots())
+  claim index.is_valid() and index.is_updated_from(old index, (old self).slots(), @slots())
 
   if @height <= small_height or not span.has(bin) { return false }
   if span.low == span.high { return true }
@@ -388,9 +388,9 @@ pub fn Tree.relieve(edit self, bin: Bin, span: Span, edit index: Index) -> Bool 
 
 // Moves the pieces to new bins, all over the span.
 fn Tree.spread(edit self, span: Span, edit index: Index) {
-  proved require span.low <= span.high, index.is_valid(), index.includes(@slots())
+  proved require span.low <= span.high, index.is_valid(), index.counts_at_least(@slots())
   claim @has_pieces_of(old self) and is_in_order(@slots(), span)
-  claim index.is_valid() and index.follows(old index, (old self).slots(), @slots())
+  claim index.is_valid() and index.is_updated_from(old index, (old self).slots(), @slots())
 
   edit node = @root else return
   bin = span.middle()
@@ -594,7 +594,7 @@ proof fn subtrees_are_in_order(tree: Tree, span: Span) {
 }
 
 proof fn gap_holds_nothing(tree: Tree, selection: Selection, span: Span, index: Index, gap: Gap) {
-  require is_in_order(tree.slots(), span), index.lists(tree.slots())
+  require is_in_order(tree.slots(), span), index.has_entries_for(tree.slots())
   require index.has_gap(selection, gap), gap.before < span.low, span.high < gap.after
 
   claim selection.among(tree.units()) == []
