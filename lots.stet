@@ -442,14 +442,14 @@ fn Queue.remove_selected(edit self, selection: Selection, at: Int, amount: Int) 
     spec start = passed + found.at - next
     proof none_if_absent(selection, @units(), next, found.at)
     prove @units()[next..found.at] == before[passed..start]
-    proof selects_next(selection, before, at, passed, start, found.piece)
-    _ = @contents.remove(found.at, found.piece.quantity())
+    proof selects_next(selection, before, at, passed, start, found.binned.piece)
+    _ = @contents.remove(found.at, found.binned.piece.quantity())
     next = found.at
-    end -= found.piece.quantity()
-    add_joining(edit removed, found.piece)
+    end -= found.binned.piece.quantity()
+    add_joining(edit removed, found.binned.piece)
 
     // Taking everything passes over nothing, however crowded its bin is.
-    if selection is not :everything { @contents.relieve(found.bin) }
+    if selection is not :everything { @contents.relieve(found.binned.bin) }
   }
 
   removed

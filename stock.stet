@@ -10,7 +10,7 @@ import ./index { Gap, Index, Mark, exact_counts_have_entries }
 import ./pieces { Piece, Unit, continues_at, is_joined, push_keeps_joined, units_around, units_of }
 import ./selections { Selection }
 import ./tree {
-  Found, Search, Tree, bins_change_nothing_else, is_in_order, marks_whole_piece, slots_of,
+  Binned, Found, Search, Tree, bins_change_nothing_else, is_in_order, marks_whole_piece,
 }
 
 pub type Stock { tree: Tree, index: Index }
@@ -129,10 +129,10 @@ fn Stock.insert_piece(edit self, at: Int, take piece: Piece) {
     @quantity() + piece.quantity() <= Int.max_value()
   claim @is_valid()
 
-  bin = @tree.bins_at(at, all_bins).part_for(1).middle()
-  proof marks_whole_piece(piece, bin)
-  @index.add(piece.lot.value, bin, piece.quantity())
-  @tree.insert_piece(at, piece, bin)
+  added = Binned { piece, bin: @tree.bins_at(at, all_bins).part_for(1).middle() }
+  proof marks_whole_piece(added)
+  @index.add(added.piece.lot.value, added.bin, added.piece.quantity())
+  @tree.insert_piece(at, added)
 }
 
 // Like `remove`, but doesn't rejoin the pieces that it brings together.
@@ -165,16 +165,16 @@ fn Stock.remove_piece(edit self, at: Int, most: Int) -> Piece {
   proved require @is_valid(), 0 <= at < @quantity(), most >= 1
   claim @is_valid()
 
-  (piece, bin) = @tree.remove_piece(at, most)
-  proof marks_whole_piece(piece, bin)
+  removed = @tree.remove_piece(at, most)
+  proof marks_whole_piece(removed)
   spec before = (old @tree).slots()
-  prove before == before[..at] + slots_of(piece, bin) + before[at + piece.quantity()..]
+  prove before == before[..at] + removed.slots() + before[at + removed.piece.quantity()..]
   prove every mark: Mark {
-    mark.count_in(before) == mark.count_in(@tree.slots()) + mark.count_in(slots_of(piece, bin))
+    mark.count_in(before) == mark.count_in(@tree.slots()) + mark.count_in(removed.slots())
   }
 
-  @index.add(piece.lot.value, bin, -piece.quantity())
-  piece
+  @index.add(removed.piece.lot.value, removed.bin, -removed.piece.quantity())
+  take removed.piece
 }
 
 // The rest is only for the claims, and isn't compiled.

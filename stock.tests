@@ -84,7 +84,7 @@ test "relieving a crowded bin spreads out its pieces, and the index follows them
 test "a stock that has reached the last bin moves back to where there's room" {
   var stock = Stock()
   first = Lot(0, "g", 1).whole()
-  stock.tree.insert_piece(0, first, all_bins.high)
+  stock.tree.insert_piece(0, Binned { piece: first, bin: all_bins.high })
   stock.index.add(first.lot.value, all_bins.high, 1)
   for id in 1..200 { stock.insert(id, Lot(id, "g", 1).whole()) }
   expect stock.fullest_bin() == (all_bins.high, 200)

@@ -15,7 +15,10 @@ import ./selections { Selection, all_or_none, selects_in_parts }
 // rebalancing never load a node that's off their path.
 pub type Tree { pub readonly quantity: Int, height: Int, root: Box<Node>? }
 
-type Node { left: Tree, piece: Piece, bin: Bin, right: Tree }
+// A piece, and the bin that it's in.
+pub data Binned { piece: Piece, bin: Bin }
+
+type Node { left: Tree, own: Binned, right: Tree }
 
 // A subtree up to this tall is about as quick to go through as it is to look up in the index.
 const small_height = 3
@@ -26,6 +29,13 @@ pub fn Tree.new() -> Tree {
   Tree { quantity: 0, height: 0, root: none }
 }
 
+// Returns the units at `from..to` of the piece, in the same bin.
+fn Binned.slice(self, from: Int, to: Int) -> Binned {
+  proved require 0 <= from < to <= @piece.quantity()
+
+  Binned { piece: @piece.slice(from, to), bin: @bin }
+}
+
 // The position at which this node's own piece starts, within its subtree.
 fn Node.start(self) -> Int { @left.quantity }
 
@@ -33,7 +43,7 @@ fn Node.start(self) -> Int { @left.quantity }
 fn Node.end(self) -> Int {
   proved require @is_measurable()
 
-  @left.quantity + @piece.quantity()
+  @left.quantity + @own.piece.quantity()
 }
 
 // How much taller the right subtree is than the left.
@@ -73,8 +83,8 @@ fn Tree.collect(self, from: Int, to: Int, edit out: List<Piece>) {
   first = max(from, start)
   last = min(to, end)
   if first < last {
-    proof push_keeps_joined(out, node.piece.slice(first - start, last - start))
-    out.push(node.piece.slice(first - start, last - start))
+    proof push_keeps_joined(out, node.own.piece.slice(first - start, last - start))
+    out.push(node.own.piece.slice(first - start, last - start))
   }
 
   if to > end { node.right.collect(from - end, to - end, edit out) }
@@ -113,16 +123,16 @@ pub fn Tree.search(
   proof subtrees_are_in_order(self, span)
   near = if from == :front { node.left } else { node.right }
   far = if from == :front { node.right } else { node.left }
-  near_span = if from == :front { span.up_to(node.bin) } else { span.starting_at(node.bin) }
-  far_span = if from == :front { span.starting_at(node.bin) } else { span.up_to(node.bin) }
-  proof all_or_none(selection, node.piece)
+  near_span = if from == :front { span.up_to(node.own.bin) } else { span.starting_at(node.own.bin) }
+  far_span = if from == :front { span.starting_at(node.own.bin) } else { span.up_to(node.own.bin) }
+  proof all_or_none(selection, node.own.piece)
   first = near.search(selection, wanted, from, near_span, index, edit gap)
   if first.found == wanted { return first }
 
   missing = wanted - first.found
-  here = if selection.has(node.piece.lot.value) { node.piece.quantity() } else { 0 }
+  here = if selection.has(node.own.piece.lot.value) { node.own.piece.quantity() } else { 0 }
   if here >= missing {
-    spec part = from.nearest(node.piece.units(), missing)
+    spec part = from.nearest(node.own.piece.units(), missing)
     prove selection.among(part) == part
     prove from.nearest(@units(), near.quantity + missing) == from.adding(near.units(), part)
     return Search { found: wanted, depth: near.quantity + missing }
@@ -132,9 +142,9 @@ pub fn Tree.search(
   spec reached = from.nearest(far.units(), rest.depth)
   prove from.nearest(@units(), @quantity - far.quantity + rest.depth)
     == if from == :front {
-      near.units() + node.piece.units() + reached
+      near.units() + node.own.piece.units() + reached
     } else {
-      reached + node.piece.units() + near.units()
+      reached + node.own.piece.units() + near.units()
     }
 
   Search { found: first.found + here + rest.found, depth: @quantity - far.quantity + rest.depth }
@@ -155,9 +165,9 @@ pub fn Tree.neighbors(self, at: Int) -> (Piece, Piece)? {
 
   node = try @root
   if at < node.start() { return node.left.neighbors(at) }
-  if at == node.start() { return (try node.left.last(), node.piece) }
+  if at == node.start() { return (try node.left.last(), node.own.piece) }
   if at < node.end() { return none }
-  if at == node.end() { return (node.piece, try node.right.first()) }
+  if at == node.end() { return (node.own.piece, try node.right.first()) }
   node.right.neighbors(at - node.end())
 }
 
@@ -171,7 +181,7 @@ fn Tree.first(self) -> Piece? {
   }
 
   node = try @root
-  node.left.first() else node.piece
+  node.left.first() else node.own.piece
 }
 
 fn Tree.last(self) -> Piece? {
@@ -184,11 +194,11 @@ fn Tree.last(self) -> Piece? {
   }
 
   node = try @root
-  node.right.last() else node.piece
+  node.right.last() else node.own.piece
 }
 
 // A piece that starts at position `at`.
-pub data Found { at: Int, piece: Piece, bin: Bin }
+pub data Found { at: Int, binned: Binned }
 
 // Returns a selection's first piece at `from..to`, trimmed to that range, which may reach past
 // either end.
@@ -223,18 +233,18 @@ pub fn Tree.find(
   start = node.start()
   end = node.end()
   if from < start {
-    found = node.left.find(selection, from, to, span.up_to(node.bin), index, edit gap)
+    found = node.left.find(selection, from, to, span.up_to(node.own.bin), index, edit gap)
     if found is not none { return found }
   }
 
   first = max(from, start)
   last = min(to, end)
-  if first < last and selection.has(node.piece.lot.value) {
-    return Found { at: first, piece: node.piece.slice(first - start, last - start), bin: node.bin }
+  if first < last and selection.has(node.own.piece.lot.value) {
+    return Found { at: first, binned: node.own.slice(first - start, last - start) }
   }
 
   if to <= end { return none }
-  rest = span.starting_at(node.bin)
+  rest = span.starting_at(node.own.bin)
   found = try node.right.find(selection, from - end, to - end, rest, index, edit gap)
   Found { ..found, at: end + found.at }
 }
@@ -246,21 +256,23 @@ pub fn Tree.bins_at(self, at: Int, span: Span) -> Span {
   claim result.high == if at == @quantity { span.high } else { @slots()[at].bin }
 
   node = @root else return span
-  if at <= node.start() { return node.left.bins_at(at, span.up_to(node.bin)) }
-  if at < node.end() { return Span { low: node.bin, high: node.bin } }
-  node.right.bins_at(at - node.end(), span.starting_at(node.bin))
+  if at <= node.start() { return node.left.bins_at(at, span.up_to(node.own.bin)) }
+  if at < node.end() { return Span { low: node.own.bin, high: node.own.bin } }
+  node.right.bins_at(at - node.end(), span.starting_at(node.own.bin))
 }
 
 // Inserts a piece so that it starts at `at`. If that's inside another piece, it cuts that in two.
-pub fn Tree.insert_piece(edit self, at: Int, take piece: Piece, bin: Bin) {
-  proved require @is_valid(), 0 <= at <= @quantity, @quantity + piece.quantity() <= Int.max_value()
-  claim @is_valid() and @quantity == old @quantity + (old piece).quantity()
-  claim @units() == (old self).units()[..at] + (old piece).units() + (old self).units()[at..]
-  claim @slots() == (old self).slots()[..at] + slots_of(old piece, bin) + (old self).slots()[at..]
+pub fn Tree.insert_piece(edit self, at: Int, take added: Binned) {
+  proved require @is_valid(),
+    0 <= at <= @quantity,
+    @quantity + added.piece.quantity() <= Int.max_value()
+  claim @is_valid() and @quantity == old @quantity + (old added).piece.quantity()
+  claim @units() == (old self).units()[..at] + (old added).piece.units() + (old self).units()[at..]
+  claim @slots() == (old self).slots()[..at] + (old added).slots() + (old self).slots()[at..]
   claim old @height <= @height <= old @height + 1
 
   // The piece's two ends are the only new cuts.
-  spec size = (old piece).quantity()
+  spec size = (old added).piece.quantity()
 
   claim every cut in 0..at { @is_cut(cut) == (old self).is_cut(cut) }
   claim @is_cut(at) and @is_cut(at + size)
@@ -268,40 +280,38 @@ pub fn Tree.insert_piece(edit self, at: Int, take piece: Piece, bin: Bin) {
   claim every cut in at + size + 1..=@quantity { @is_cut(cut) == (old self).is_cut(cut - size) }
 
   edit node = @root else {
-    self = tree_of(Box.of(Node { left: Tree(), piece, bin, right: Tree() }))
+    self = tree_of(Box.of(Node { left: Tree(), own: added, right: Tree() }))
     return
   }
 
   start = node.start()
   end = node.end()
   if at <= start {
-    node.left.insert_piece(at, piece, bin)
+    node.left.insert_piece(at, added)
   } else if at >= end {
-    node.right.insert_piece(at - end, piece, bin)
+    node.right.insert_piece(at - end, added)
   } else {
-    (head, tail) = node.piece.split(at - start)
-    node.left.insert_piece(start, head, node.bin)
-    node.right.insert_piece(0, tail, node.bin)
-    node.piece = piece
-    node.bin = bin
+    outer = replace(edit node.own, added)
+    node.left.insert_piece(start, outer.slice(0, at - start))
+    node.right.insert_piece(0, outer.slice(at - start, end - start))
   }
 
   @rebalance()
 }
 
 // Removes the units from `at` to the end of the piece that it's in, but no more than `most`.
-pub fn Tree.remove_piece(edit self, at: Int, most: Int) -> (Piece, Bin) {
+pub fn Tree.remove_piece(edit self, at: Int, most: Int) -> Binned {
   proved require @is_valid(), 0 <= at < @quantity, most >= 1
-  claim result.0.quantity() <= min(most, old @quantity - at)
-  claim @is_valid() and @quantity == old @quantity - result.0.quantity()
-  claim result.0.units() == (old self).units()[at..at + result.0.quantity()]
-  claim @units() == (old self).units()[..at] + (old self).units()[at + result.0.quantity()..]
-  claim slots_of(result.0, result.1) == (old self).slots()[at..at + result.0.quantity()]
-  claim @slots() == (old self).slots()[..at] + (old self).slots()[at + result.0.quantity()..]
+  claim result.piece.quantity() <= min(most, old @quantity - at)
+  claim @is_valid() and @quantity == old @quantity - result.piece.quantity()
+  claim result.piece.units() == (old self).units()[at..at + result.piece.quantity()]
+  claim @units() == (old self).units()[..at] + (old self).units()[at + result.piece.quantity()..]
+  claim result.slots() == (old self).slots()[at..at + result.piece.quantity()]
+  claim @slots() == (old self).slots()[..at] + (old self).slots()[at + result.piece.quantity()..]
   claim old @height - 1 <= @height <= old @height + 1
-  claim @is_cut(at) and @has_cuts_of(old self, at, result.0.quantity())
-  claim result.0.quantity() == most or (old self).is_cut(at + result.0.quantity())
-  claim every cut in at + 1..at + result.0.quantity() { not (old self).is_cut(cut) }
+  claim @is_cut(at) and @has_cuts_of(old self, at, result.piece.quantity())
+  claim result.piece.quantity() == most or (old self).is_cut(at + result.piece.quantity())
+  claim every cut in at + 1..at + result.piece.quantity() { not (old self).is_cut(cut) }
 
   edit node = @root else never
   start = node.start()
@@ -311,13 +321,13 @@ pub fn Tree.remove_piece(edit self, at: Int, most: Int) -> (Piece, Bin) {
   } else if at >= end {
     node.right.remove_piece(at - end, most)
   } else if at > start or most < end - start {
-    (node.cut_out(at - start, min(most, end - at)), node.bin)
+    node.cut_out(at - start, min(most, end - at))
   } else if node.right.quantity > 0 {
     // The next piece moves up to take this one's place.
-    (next, bin) = node.right.remove_piece(0, node.right.quantity)
-    (replace(edit node.piece, next), replace(edit node.bin, bin))
+    next = node.right.remove_piece(0, node.right.quantity)
+    replace(edit node.own, next)
   } else {
-    whole = (copy node.piece, node.bin)
+    whole = copy node.own
     self = replace(edit node.left, Tree())
     return whole
   }
@@ -327,18 +337,17 @@ pub fn Tree.remove_piece(edit self, at: Int, most: Int) -> (Piece, Bin) {
 }
 
 // Removes the `amount` units at `from` in this node's piece, which has to have some left over.
-fn Node.cut_out(edit self, from: Int, amount: Int) -> Piece {
+fn Node.cut_out(edit self, from: Int, amount: Int) -> Binned {
   proved require @is_measurable(), @right.is_balanced()
-  proved require 0 <= from < from + amount <= @piece.quantity(), amount < @piece.quantity()
-  claim result.units() == (old @piece).units()[from..from + amount]
-  claim @piece.units() + @right.units()
-    == (old @piece).units()[..from] + (old @piece).units()[from + amount..] + (old @right).units()
-  claim @bin == old @bin
-    and slots_of(result, @bin) == slots_of(old @piece, @bin)[from..from + amount]
-  claim slots_of(@piece, @bin) + @right.slots()
-    == slots_of(old @piece, @bin)[..from]
-      + slots_of(old @piece, @bin)[from + amount..]
-      + (old @right).slots()
+  proved require 0 <= from < from + amount <= @own.piece.quantity(), amount < @own.piece.quantity()
+  claim result.piece.units() == (old @own).piece.units()[from..from + amount]
+  claim @own.piece.units() + @right.units()
+    == (old @own).piece.units()[..from]
+      + (old @own).piece.units()[from + amount..]
+      + (old @right).units()
+  claim @own.bin == old @own.bin and result.slots() == (old @own).slots()[from..from + amount]
+  claim @own.slots() + @right.slots()
+    == (old @own).slots()[..from] + (old @own).slots()[from + amount..] + (old @right).slots()
   claim identical(@left, old @left) and @right.is_valid()
   claim old @right.height <= @right.height <= old @right.height + 1
   claim every cut in 1..=@right.quantity {
@@ -346,13 +355,13 @@ fn Node.cut_out(edit self, from: Int, amount: Int) -> Piece {
   }
 
   to = from + amount
-  size = @piece.quantity()
-  removed = @piece.slice(from, to)
+  size = @own.piece.quantity()
+  removed = @own.slice(from, to)
   if from == 0 {
-    @piece = @piece.slice(to, size)
+    @own.piece = @own.piece.slice(to, size)
   } else {
-    if to < size { @right.insert_piece(0, @piece.slice(to, size), @bin) }
-    @piece = @piece.slice(0, from)
+    if to < size { @right.insert_piece(0, @own.slice(to, size)) }
+    @own.piece = @own.piece.slice(0, from)
   }
 
   removed
@@ -373,8 +382,8 @@ pub fn Tree.relieve(edit self, bin: Bin, span: Span, edit index: Index) -> Bool 
 
   proof subtrees_are_in_order(self, span)
   edit node = @root else never
-  is_crowded = node.left.relieve(bin, span.up_to(node.bin), edit index)
-    or node.right.relieve(bin, span.starting_at(node.bin), edit index)
+  is_crowded = node.left.relieve(bin, span.up_to(node.own.bin), edit index)
+    or node.right.relieve(bin, span.starting_at(node.own.bin), edit index)
   proof subtrees_are_in_order(self, span)
   spec relieved = self
   if not is_crowded { return false }
@@ -394,12 +403,12 @@ fn Tree.spread(edit self, span: Span, edit index: Index) {
 
   edit node = @root else return
   bin = span.middle()
-  proof marks_whole_piece(node.piece, node.bin)
-  proof marks_whole_piece(node.piece, bin)
+  proof marks_whole_piece(node.own)
+  proof marks_whole_piece(Binned { ..node.own, bin })
   node.left.spread(span.up_to(bin), edit index)
-  index.add(node.piece.lot.value, node.bin, -node.piece.quantity())
-  index.add(node.piece.lot.value, bin, node.piece.quantity())
-  node.bin = bin
+  index.add(node.own.piece.lot.value, node.own.bin, -node.own.piece.quantity())
+  index.add(node.own.piece.lot.value, bin, node.own.piece.quantity())
+  node.own.bin = bin
   node.right.spread(span.starting_at(bin), edit index)
   proof subtrees_are_in_order(self, span)
 }
@@ -472,31 +481,31 @@ fn tree_of(take node: Box<Node>) -> Tree {
 
 // Whether the piece is what lies at its position, and is the selection's first at `from..to`.
 pub spec fn Found.is_first(self, selection: Selection, units: [Unit], from: Int, to: Int) -> Bool {
-  end = @at + @piece.units().size
+  end = @at + @binned.piece.units().size
   0 <= from <= @at
     and end <= to <= units.size
-    and units[@at..end] == @piece.units()
-    and selection.matches(@piece.lot.value)
+    and units[@at..end] == @binned.piece.units()
+    and selection.matches(@binned.piece.lot.value)
     and selection.is_absent(units, from, @at)
 }
 
 pub spec fn Tree.units(self) -> [Unit] {
   node = @root else return []
-  node.left.units() + node.piece.units() + node.right.units()
+  node.left.units() + node.own.piece.units() + node.right.units()
 }
 
 pub spec fn Tree.slots(self) -> [Slot] {
   claim result.size == @units().size
 
   node = @root else return []
-  node.left.slots() + slots_of(node.piece, node.bin) + node.right.slots()
+  node.left.slots() + node.own.slots() + node.right.slots()
 }
 
-pub spec fn slots_of(piece: Piece, bin: Bin) -> [Slot] {
-  claim result.size == piece.end - piece.start
-  claim every slot in result { identical(slot, Slot { lot: piece.lot.value, bin }) }
+pub spec fn Binned.slots(self) -> [Slot] {
+  claim result.size == @piece.end - @piece.start
+  claim every slot in result { identical(slot, Slot { lot: @piece.lot.value, bin: @bin }) }
 
-  piece.units().map(unit => Slot { lot: unit.lot, bin })
+  @piece.units().map(unit => Slot { lot: unit.lot, bin: @bin })
 }
 
 // Whether the bins are all in the span, and never fall from front to back.
@@ -513,7 +522,7 @@ pub spec fn Tree.has_pieces_of(self, other: Tree) -> Bool {
   if @quantity != other.quantity or @height != other.height { return false }
   node = @root else return other.root is none
   other.root is some(twin)
-    and identical(node.piece, twin.piece)
+    and identical(node.own.piece, twin.own.piece)
     and node.left.has_pieces_of(twin.left)
     and node.right.has_pieces_of(twin.right)
 }
@@ -570,7 +579,9 @@ spec fn Node.is_measurable(self) -> Bool {
   @left.is_measured() and @right.is_measured() and @size() <= Int.max_value()
 }
 
-spec fn Node.size(self) -> Int { @left.quantity + @piece.end - @piece.start + @right.quantity }
+spec fn Node.size(self) -> Int {
+  @left.quantity + @own.piece.end - @own.piece.start + @right.quantity
+}
 
 // In a joined tree, both subtrees are joined, and the root's piece can't be joined to either.
 proof fn subtrees_are_joined(tree: Tree) {
@@ -587,9 +598,9 @@ proof fn subtrees_are_joined(tree: Tree) {
 proof fn subtrees_are_in_order(tree: Tree, span: Span) {
   claim if tree.root is some(node) {
     is_in_order(tree.slots(), span)
-      == (span.has(node.bin)
-        and is_in_order(node.left.slots(), span.up_to(node.bin))
-        and is_in_order(node.right.slots(), span.starting_at(node.bin)))
+      == (span.has(node.own.bin)
+        and is_in_order(node.left.slots(), span.up_to(node.own.bin))
+        and is_in_order(node.right.slots(), span.starting_at(node.own.bin)))
   }
 }
 
@@ -612,10 +623,11 @@ proof fn slots_are_units(tree: Tree) {
   }
 }
 
-pub proof fn marks_whole_piece(piece: Piece, bin: Bin) {
+pub proof fn marks_whole_piece(binned: Binned) {
+  spec slot = Slot { lot: binned.piece.lot.value, bin: binned.bin }
+
   claim every mark: Mark {
-    mark.count_in(slots_of(piece, bin))
-      == if mark.is_on(Slot { lot: piece.lot.value, bin }) { piece.quantity() } else { 0 }
+    mark.count_in(binned.slots()) == if mark.is_on(slot) { binned.piece.quantity() } else { 0 }
   }
 }
 

@@ -4,16 +4,16 @@ import ./pieces { Lot }
 
 fn Tree.bins(self) -> List<Int> {
   node = @root else return []
-  node.left.bins() + [Int(node.bin)] + node.right.bins()
+  node.left.bins() + [Int(node.own.bin)] + node.right.bins()
 }
 
 fn Tree.insert(edit self, at: Int, piece: Piece) {
-  @insert_piece(at, piece, @bins_at(at, all_bins).part_for(1).middle())
+  @insert_piece(at, Binned { piece, bin: @bins_at(at, all_bins).part_for(1).middle() })
 }
 
 fn Tree.remove(edit self, at: Int, amount: Int) {
   var remaining = amount
-  while remaining > 0 { remaining -= @remove_piece(at, remaining).0.quantity() }
+  while remaining > 0 { remaining -= @remove_piece(at, remaining).piece.quantity() }
 }
 
 // Whether every subtree is balanced, and has the right quantity and height.
@@ -23,7 +23,7 @@ fn Tree.is_sound(self) -> Bool {
     and node.right.is_sound()
     and (node.left.height - node.right.height).abs() <= 1
     and @height == max(node.left.height, node.right.height) + 1
-    and @quantity == node.left.quantity + node.piece.quantity() + node.right.quantity
+    and @quantity == node.left.quantity + node.own.piece.quantity() + node.right.quantity
 }
 
 test "an insert inside a piece cuts it in two" {
