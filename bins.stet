@@ -36,6 +36,15 @@ pub fn Span.part_for(self, height: Int) -> Span {
   Span { low, high: low + width }
 }
 
+// Returns the bin for a new piece that may go anywhere in this span. It's laid out as a subtree of
+// height 1. At an end of the queue that's a fixed step past its neighbor, whereas the middle of the
+// whole span would use up half of the free bins with each push.
+pub fn Span.bin_for_new_piece(self) -> Bin {
+  proved require @low <= @high
+
+  @part_for(1).middle()
+}
+
 // Whether there are enough bins to spread a subtree of that height over. A taller one needs more
 // for each piece, so that its parts have room to spare, and it's seldom spread out again.
 pub fn Span.has_room_for(self, height: Int) -> Bool {

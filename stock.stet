@@ -129,7 +129,7 @@ fn Stock.insert_piece(edit self, at: Int, take piece: Piece) {
     @quantity() + piece.quantity() <= Int.max_value()
   claim @is_valid()
 
-  added = Binned { piece, bin: @tree.bins_at(at, all_bins).part_for(1).middle() }
+  added = Binned { piece, bin: @tree.bins_at(at, all_bins).bin_for_new_piece() }
   proof marks_whole_piece(added)
   @index.add(added.piece.lot.value, added.bin, added.piece.quantity())
   @tree.insert_piece(at, added)

@@ -8,7 +8,7 @@ fn Tree.bins(self) -> List<Int> {
 }
 
 fn Tree.insert(edit self, at: Int, piece: Piece) {
-  @insert_piece(at, Binned { piece, bin: @bins_at(at, all_bins).part_for(1).middle() })
+  @insert_piece(at, Binned { piece, bin: @bins_at(at, all_bins).bin_for_new_piece() })
 }
 
 fn Tree.remove(edit self, at: Int, amount: Int) {
