@@ -146,7 +146,7 @@ pub fn Queue.quantity_of(self, selection: Selection) -> Int {
   claim result == selection.among(@units()).size
   claim never panics except ["deep recursion"]
 
-  @contents.search(selection, @quantity(), :front).found
+  @contents.count_matches(selection, @quantity(), :front).found
 }
 
 // Returns the sum of a selection's shares of a total. It visits every piece.
@@ -408,9 +408,9 @@ pub fn Queue.recall(edit self, selection: Selection) -> List<Piece> {
 fn Queue.pick_depth(self, selection: Selection, amount: Int, from: End) -> Int fails Shortage {
   if amount < 0 { fail Shortage { amount, held: @quantity_of(selection) } }
 
-  search = @contents.search(selection, amount, from)
-  if search.found < amount { fail Shortage { amount, held: search.found } }
-  search.depth
+  count = @contents.count_matches(selection, amount, from)
+  if count.found < amount { fail Shortage { amount, held: count.found } }
+  count.depth
 }
 
 // Removes all of a selection that's among the `amount` units at `at`, and returns its pieces.
@@ -432,7 +432,7 @@ fn Queue.remove_selected(edit self, selection: Selection, at: Int, amount: Int) 
     invariant next == kept.size
 
     spec passed = next + at + amount - end
-    found = @contents.find(selection, next, end) else {
+    found = @contents.first_match(selection, next, end) else {
       proof none_if_absent(selection, @units(), next, end)
       prove @units()[next..end] == before[passed..at + amount]
       proof selects_in_parts(selection, before[at..passed], before[passed..at + amount])

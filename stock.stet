@@ -10,7 +10,7 @@ import ./index { Gap, Index, Mark, exact_counts_have_entries }
 import ./pieces { Piece, Unit, continues_at, is_joined, push_keeps_joined, units_around, units_of }
 import ./selections { Selection }
 import ./tree {
-  Binned, Found, Search, Tree, bins_change_nothing_else, is_in_order, marks_whole_piece,
+  Binned, Match, Count, Tree, bins_change_nothing_else, is_in_order, marks_whole_piece,
 }
 
 pub type Stock { tree: Tree, index: Index }
@@ -31,20 +31,20 @@ pub fn Stock.read(self, at: Int, amount: Int) -> List<Piece> {
 }
 
 // Goes in from one end until it has found `wanted` units of a selection, or reaches the other end.
-pub fn Stock.search(self, selection: Selection, wanted: Int, from: End) -> Search {
+pub fn Stock.count_matches(self, selection: Selection, wanted: Int, from: End) -> Count {
   proved require @is_valid(), wanted >= 0
 
   var gap = Gap {}
-  @tree.search(selection, wanted, from, all_bins, @index, edit gap)
+  @tree.count_matches(selection, wanted, from, all_bins, @index, edit gap)
 }
 
 // Returns a selection's first piece at `from..to`, trimmed to that range.
-pub fn Stock.find(self, selection: Selection, from: Int, to: Int) -> Found? {
+pub fn Stock.first_match(self, selection: Selection, from: Int, to: Int) -> Match? {
   proved require @is_valid(), 0 <= from <= to <= @quantity()
 
   proof exact_counts_have_entries(@index, @tree.slots())
   var gap = Gap {}
-  @tree.find(selection, from, to, all_bins, @index, edit gap)
+  @tree.first_match(selection, from, to, all_bins, @index, edit gap)
 }
 
 // If many pieces share this bin, spreads them out, so that no later search has to go through them.

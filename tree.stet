@@ -1,15 +1,16 @@
-// A sequence of pieces, kept in an AVL tree that's searched by cumulative quantity.
+// A sequence of pieces, each with its bin, kept in an AVL tree that's addressed by cumulative
+// quantity. The two jobs that need the index as well are in the parts under tree/.
 //
 // Positions count units from the front. Callers check them, and check that the quantity will still
 // fit in an Int.
 //
 // A `span` holds all of a subtree's bins. It starts as `all_bins`, and narrows on the way down.
 
+part tree/matches, tree/crowding
+
 import ./bins { Bin, Span }
-import ./ends { End }
-import ./index { Gap, Index, Mark, Slot }
+import ./index { Index, Mark, Slot }
 import ./pieces { Piece, Unit, continues_at, is_joined, push_keeps_joined, units_of }
-import ./selections { Selection, all_or_none, selects_in_parts }
 
 // A subtree's quantity and height are stored beside the pointer to it, so that searching and
 // rebalancing never load a node that's off their path.
@@ -19,9 +20,6 @@ pub type Tree { pub readonly quantity: Int, height: Int, root: Box<Node>? }
 pub data Binned { piece: Piece, bin: Bin }
 
 type Node { left: Tree, own: Binned, right: Tree }
-
-// A subtree up to this tall is about as quick to go through as it is to look up in the index.
-const small_height = 3
 
 pub fn Tree.new() -> Tree {
   claim result.is_valid() and result.quantity == 0 and result.height == 0 and result.units() == []
@@ -90,66 +88,6 @@ fn Tree.collect(self, from: Int, to: Int, edit out: List<Piece>) {
   if to > end { node.right.collect(from - end, to - end, edit out) }
 }
 
-// A search `found` this many matching units, within `depth` units of the end that it started at.
-pub data Search { found: Int, depth: Int }
-
-// Goes in from one end until it has found `wanted` units of a selection, or reaches the other end.
-// It skips each subtree that the index rules out.
-pub fn Tree.search(
-  self,
-  selection: Selection,
-  wanted: Int,
-  from: End,
-  span: Span,
-  index: Index,
-  edit gap: Gap,
-) -> Search {
-  proved require @is_valid(), wanted >= 0
-  proved require is_in_order(@slots(), span), index.is_valid(), index.has_entries_for(@slots())
-  proved require index.has_gap(selection, gap)
-  claim index.has_gap(selection, gap)
-  claim result.found == min(wanted, selection.among(@units()).size)
-  claim 0 <= result.found <= result.depth <= @quantity
-  claim selection.among(from.nearest(@units(), result.depth)).size == result.found
-
-  if wanted == 0 { return Search { found: 0, depth: 0 } }
-  node = @root else return Search { found: 0, depth: 0 }
-  near_bin = if from == :front { span.low } else { span.high }
-  if @height > small_height and not index.may_hold(selection, span, near_bin, edit gap) {
-    proof gap_holds_nothing(self, selection, span, index, gap)
-    return Search { found: 0, depth: @quantity }
-  }
-
-  proof subtrees_are_in_order(self, span)
-  near = if from == :front { node.left } else { node.right }
-  far = if from == :front { node.right } else { node.left }
-  near_span = if from == :front { span.up_to(node.own.bin) } else { span.starting_at(node.own.bin) }
-  far_span = if from == :front { span.starting_at(node.own.bin) } else { span.up_to(node.own.bin) }
-  proof all_or_none(selection, node.own.piece)
-  first = near.search(selection, wanted, from, near_span, index, edit gap)
-  if first.found == wanted { return first }
-
-  missing = wanted - first.found
-  here = if selection.has(node.own.piece.lot.value) { node.own.piece.quantity() } else { 0 }
-  if here >= missing {
-    spec part = from.nearest(node.own.piece.units(), missing)
-    prove selection.among(part) == part
-    prove from.nearest(@units(), near.quantity + missing) == from.adding(near.units(), part)
-    return Search { found: wanted, depth: near.quantity + missing }
-  }
-
-  rest = far.search(selection, missing - here, from, far_span, index, edit gap)
-  spec reached = from.nearest(far.units(), rest.depth)
-  prove from.nearest(@units(), @quantity - far.quantity + rest.depth)
-    == if from == :front {
-      near.units() + node.own.piece.units() + reached
-    } else {
-      reached + node.own.piece.units() + near.units()
-    }
-
-  Search { found: first.found + here + rest.found, depth: @quantity - far.quantity + rest.depth }
-}
-
 // Returns the two pieces that meet at `at`, if any do.
 pub fn Tree.neighbors(self, at: Int) -> (Piece, Piece)? {
   proved require @is_valid()
@@ -195,58 +133,6 @@ fn Tree.last(self) -> Piece? {
 
   node = try @root
   node.right.last() else node.own.piece
-}
-
-// A piece that starts at position `at`.
-pub data Found { at: Int, binned: Binned }
-
-// Returns a selection's first piece at `from..to`, trimmed to that range, which may reach past
-// either end.
-pub fn Tree.find(
-  self,
-  selection: Selection,
-  from: Int,
-  to: Int,
-  span: Span,
-  index: Index,
-  edit gap: Gap,
-) -> Found? {
-  proved require @is_valid(), @quantity - Int.max_value() <= from <= min(to, @quantity), to >= 0
-  proved require is_in_order(@slots(), span), index.is_valid(), index.has_entries_for(@slots())
-  proved require index.has_gap(selection, gap)
-  claim index.has_gap(selection, gap)
-  claim if result is some(found) {
-    found.is_first(selection, @units(), max(from, 0), min(to, @quantity))
-  }
-
-  claim if result is none {
-    selection.is_absent(@units(), max(from, 0), min(to, @quantity))
-  }
-
-  node = try @root
-  if not index.may_hold(selection, span, span.low, edit gap) {
-    proof gap_holds_nothing(self, selection, span, index, gap)
-    return none
-  }
-
-  proof subtrees_are_in_order(self, span)
-  start = node.start()
-  end = node.end()
-  if from < start {
-    found = node.left.find(selection, from, to, span.up_to(node.own.bin), index, edit gap)
-    if found is not none { return found }
-  }
-
-  first = max(from, start)
-  last = min(to, end)
-  if first < last and selection.has(node.own.piece.lot.value) {
-    return Found { at: first, binned: node.own.slice(first - start, last - start) }
-  }
-
-  if to <= end { return none }
-  rest = span.starting_at(node.own.bin)
-  found = try node.right.find(selection, from - end, to - end, rest, index, edit gap)
-  Found { ..found, at: end + found.at }
 }
 
 // Returns the bins that a piece could go in, if it were inserted at `at`.
@@ -367,52 +253,6 @@ fn Node.cut_out(edit self, from: Int, amount: Int) -> Binned {
   removed
 }
 
-// If many pieces share this bin, spreads out the smallest subtrees around them that have room.
-// Returns true if this one is crowded and has none, so that its parent has to be spread out.
-pub fn Tree.relieve(edit self, bin: Bin, span: Span, edit index: Index) -> Bool {
-  proved require @is_valid(),
-    is_in_order(@slots(), span),
-    index.is_valid(),
-    index.counts_at_least(@slots())
-  claim @has_pieces_of(old self) and is_in_order(@slots(), span)
-  claim index.is_valid() and index.is_updated_from(old index, (old self).slots(), @slots())
-
-  if @height <= small_height or not span.has(bin) { return false }
-  if span.low == span.high { return true }
-
-  proof subtrees_are_in_order(self, span)
-  edit node = @root else never
-  is_crowded = node.left.relieve(bin, span.up_to(node.own.bin), edit index)
-    or node.right.relieve(bin, span.starting_at(node.own.bin), edit index)
-  proof subtrees_are_in_order(self, span)
-  spec relieved = self
-  if not is_crowded { return false }
-  if not span.has_room_for(@height) { return true }
-
-  proof bins_change_nothing_else(self, old self)
-  @spread(span.part_for(@height), edit index)
-  proof same_pieces_carry_over(old self, relieved, self)
-  false
-}
-
-// Moves the pieces to new bins, all over the span.
-fn Tree.spread(edit self, span: Span, edit index: Index) {
-  proved require span.low <= span.high, index.is_valid(), index.counts_at_least(@slots())
-  claim @has_pieces_of(old self) and is_in_order(@slots(), span)
-  claim index.is_valid() and index.is_updated_from(old index, (old self).slots(), @slots())
-
-  edit node = @root else return
-  bin = span.middle()
-  proof marks_whole_piece(node.own)
-  proof marks_whole_piece(Binned { ..node.own, bin })
-  node.left.spread(span.up_to(bin), edit index)
-  index.add(node.own.piece.lot.value, node.own.bin, -node.own.piece.quantity())
-  index.add(node.own.piece.lot.value, bin, node.own.piece.quantity())
-  node.own.bin = bin
-  node.right.spread(span.starting_at(bin), edit index)
-  proof subtrees_are_in_order(self, span)
-}
-
 // Restores the balance, the quantity and the height after a change just below the root. The heights
 // of the root's subtrees may differ by up to 2.
 fn Tree.rebalance(edit self) {
@@ -479,16 +319,6 @@ fn tree_of(take node: Box<Node>) -> Tree {
 
 // The rest is only for the claims, and isn't compiled.
 
-// Whether the piece is what lies at its position, and is the selection's first at `from..to`.
-pub spec fn Found.is_first(self, selection: Selection, units: [Unit], from: Int, to: Int) -> Bool {
-  end = @at + @binned.piece.units().size
-  0 <= from <= @at
-    and end <= to <= units.size
-    and units[@at..end] == @binned.piece.units()
-    and selection.matches(@binned.piece.lot.value)
-    and selection.is_absent(units, from, @at)
-}
-
 pub spec fn Tree.units(self) -> [Unit] {
   node = @root else return []
   node.left.units() + node.own.piece.units() + node.right.units()
@@ -513,18 +343,6 @@ pub spec fn is_in_order(slots: [Slot], span: Span) -> Bool {
   every j in 0..slots.size {
     span.has(slots[j].bin) and every i in 0..j { slots[i].bin <= slots[j].bin }
   }
-}
-
-// Whether the two trees differ only in their bins.
-pub spec fn Tree.has_pieces_of(self, other: Tree) -> Bool {
-  claim if identical(self, other) { result }
-
-  if @quantity != other.quantity or @height != other.height { return false }
-  node = @root else return other.root is none
-  other.root is some(twin)
-    and identical(node.own.piece, twin.own.piece)
-    and node.left.has_pieces_of(twin.left)
-    and node.right.has_pieces_of(twin.right)
 }
 
 pub spec fn Tree.is_valid(self) -> Bool {
@@ -604,56 +422,11 @@ proof fn subtrees_are_in_order(tree: Tree, span: Span) {
   }
 }
 
-proof fn gap_holds_nothing(tree: Tree, selection: Selection, span: Span, index: Index, gap: Gap) {
-  require is_in_order(tree.slots(), span), index.has_entries_for(tree.slots())
-  require index.has_gap(selection, gap), gap.before < span.low, span.high < gap.after
-
-  claim selection.among(tree.units()) == []
-    and selection.is_absent(tree.units(), 0, tree.units().size)
-
-  slots_are_units(tree)
-}
-
-proof fn slots_are_units(tree: Tree) {
-  claim every i, unit in tree.units() { identical(tree.slots()[i].lot, unit.lot) }
-
-  if tree.root is some(node) {
-    slots_are_units(node.left)
-    slots_are_units(node.right)
-  }
-}
-
 pub proof fn marks_whole_piece(binned: Binned) {
   spec slot = Slot { lot: binned.piece.lot.value, bin: binned.bin }
 
   claim every mark: Mark {
     mark.count_in(binned.slots()) == if mark.is_on(slot) { binned.piece.quantity() } else { 0 }
-  }
-}
-
-pub proof fn bins_change_nothing_else(tree: Tree, other: Tree) {
-  require tree.has_pieces_of(other)
-
-  claim tree.units() == other.units()
-  claim tree.is_measured() == other.is_measured() and tree.is_balanced() == other.is_balanced()
-  claim if other.is_measured() {
-    every at in 0..=tree.quantity { tree.is_cut(at) == other.is_cut(at) }
-  }
-
-  if tree.root is some(node) and other.root is some(twin) {
-    bins_change_nothing_else(node.left, twin.left)
-    bins_change_nothing_else(node.right, twin.right)
-  }
-}
-
-proof fn same_pieces_carry_over(first: Tree, second: Tree, third: Tree) {
-  require second.has_pieces_of(first), third.has_pieces_of(second)
-
-  claim third.has_pieces_of(first)
-
-  if first.root is some(a) and second.root is some(b) and third.root is some(c) {
-    same_pieces_carry_over(a.left, b.left, c.left)
-    same_pieces_carry_over(a.right, b.right, c.right)
   }
 }
 
