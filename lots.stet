@@ -10,8 +10,8 @@ must only panic explicitly
 must terminate
 
 import ./ends
-import ./pieces { is_joined, units_around, units_of, worth }
-import ./selections { none_if_absent, selects_by_piece, selects_in_parts, selects_next }
+import ./pieces { add_joining, is_joined, units_around, units_of, worth }
+import ./selections { selects_by_piece }
 import ./stock { Stock }
 
 pub type End = ends.End
@@ -289,18 +289,6 @@ pub fn Queue.push_front_displacing(edit self, take piece: Piece) -> List<Piece> 
   displaced
 }
 
-// Adds a piece to the end of a list, as part of the last one if it continues that.
-fn add_joining(edit list: List<Piece>, take piece: Piece) {
-  claim units_of(list) == units_of(old list) + (old piece).units()
-  claim if is_joined(old list) { is_joined(list) }
-
-  if edit list.last() is some(last) and last.join(piece) is some(joined) {
-    last = joined
-  } else {
-    list.push(piece)
-  }
-}
-
 // Removes the `amount` units at position `at`, and returns their pieces. What was behind them moves
 // up to close the gap.
 pub fn Queue.draw(edit self, at: Int, amount: Int) -> List<Piece> fails OutOfRange {
@@ -376,7 +364,7 @@ pub fn Queue.pick(edit self, selection: Selection, amount: Int, from: End) -> Li
 
   depth = @pick_depth(selection, amount, from)
   at = if from == :front { 0 } else { @quantity() - depth }
-  @remove_selected(selection, at, depth)
+  @contents.remove_selected(selection, at, depth)
 }
 
 // Whether all of the selection within some depth of one end was `taken`, and all else was `left`,
@@ -401,7 +389,7 @@ pub fn Queue.recall(edit self, selection: Selection) -> List<Piece> {
   claim @units() == selection.others((old self).units())
   claim never panics except ["deep recursion"]
 
-  @remove_selected(selection, 0, @quantity())
+  @contents.remove_selected(selection, 0, @quantity())
 }
 
 // Returns how many units a pick has to go through, counting those that it passes over.
@@ -411,48 +399,6 @@ fn Queue.pick_depth(self, selection: Selection, amount: Int, from: End) -> Int f
   count = @contents.count_matches(selection, amount, from)
   if count.found < amount { fail Shortage { amount, held: count.found } }
   count.depth
-}
-
-// Removes all of a selection that's among the `amount` units at `at`, and returns its pieces.
-fn Queue.remove_selected(edit self, selection: Selection, at: Int, amount: Int) -> List<Piece> {
-  spec before = (old self).units()
-
-  proved require 0 <= at <= at + amount <= @quantity()
-  claim units_of(result) == selection.among(before[at..at + amount]) and is_joined(result)
-  claim @units() == before[..at] + selection.others(before[at..at + amount]) + before[at + amount..]
-
-  var removed = List<Piece>(), next = at, end = at + amount
-  while next < end {
-    spec done = next + at + amount - end
-    spec kept = before[..at] + selection.others(before[at..done])
-
-    invariant at <= next <= end <= at + amount
-    invariant units_of(removed) == selection.among(before[at..done]) and is_joined(removed)
-    invariant @units() == kept + before[done..]
-    invariant next == kept.size
-
-    spec passed = next + at + amount - end
-    found = @contents.first_match(selection, next, end) else {
-      proof none_if_absent(selection, @units(), next, end)
-      prove @units()[next..end] == before[passed..at + amount]
-      proof selects_in_parts(selection, before[at..passed], before[passed..at + amount])
-      break
-    }
-
-    spec start = passed + found.at - next
-    proof none_if_absent(selection, @units(), next, found.at)
-    prove @units()[next..found.at] == before[passed..start]
-    proof selects_next(selection, before, at, passed, start, found.binned.piece)
-    _ = @contents.remove(found.at, found.binned.piece.quantity())
-    next = found.at
-    end -= found.binned.piece.quantity()
-    add_joining(edit removed, found.binned.piece)
-
-    // Taking everything passes over nothing, however crowded its bin is.
-    if selection is not :everything { @contents.relieve(found.binned.bin) }
-  }
-
-  removed
 }
 
 // Moves a portion to one end of `target`, as one block in the same order, and returns its pieces.
@@ -601,9 +547,7 @@ pub fn sum_shares(list: [Piece], name: Str) -> i128 {
   claim result == worth(units_of(list), name)
   claim never panics
 
-  var sum = i128(0)
-  for piece in list { sum += piece.share(name) }
-  sum
+  pieces.sum_shares(list, name)  // Unlike a type, a function can't be exported by an alias.
 }
 
 // The rest is only for the claims about moves, and isn't compiled.

@@ -172,6 +172,28 @@ pub fn Piece.join(self, next: Piece) -> Piece? {
   Piece { lot: @lot, start: @start, end: next.end }
 }
 
+// Adds a piece to the end of a list, as part of the last one if it continues that.
+pub fn add_joining(edit list: List<Piece>, take piece: Piece) {
+  claim units_of(list) == units_of(old list) + (old piece).units()
+  claim if is_joined(old list) { is_joined(list) }
+
+  if edit list.last() is some(last) and last.join(piece) is some(joined) {
+    last = joined
+  } else {
+    list.push(piece)
+  }
+}
+
+// Adds up the pieces' shares of a total. The sum for several lots may not fit in an Int.
+pub fn sum_shares(list: [Piece], name: Str) -> i128 {
+  claim result == worth(units_of(list), name)
+  claim never panics
+
+  var sum = i128(0)
+  for piece in list { sum += piece.share(name) }
+  sum
+}
+
 // The claims describe a piece, a list of pieces and a queue alike by the units that they hold. None
 // of what follows is compiled.
 

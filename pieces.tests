@@ -1,5 +1,3 @@
-import ./lots { sum_shares }
-
 fn costing(cost: Int, quantity: Int) -> Piece { Lot(1, "oil", quantity, [("cost", cost)]).whole() }
 
 fn unit_costs(piece: Piece) -> List<Int> {

@@ -7,8 +7,10 @@
 import ./bins { Bin, all_bins }
 import ./ends { End }
 import ./index { Gap, Index, Mark, exact_counts_have_entries }
-import ./pieces { Piece, Unit, continues_at, is_joined, push_keeps_joined, units_around, units_of }
-import ./selections { Selection }
+import ./pieces {
+  Piece, Unit, add_joining, continues_at, is_joined, push_keeps_joined, units_around, units_of,
+}
+import ./selections { Selection, none_if_absent, selects_in_parts, selects_next }
 import ./tree {
   Binned, Match, Count, Tree, bins_change_nothing_else, is_in_order, marks_whole_piece,
 }
@@ -36,25 +38,6 @@ pub fn Stock.count_matches(self, selection: Selection, wanted: Int, from: End) -
 
   var gap = Gap {}
   @tree.count_matches(selection, wanted, from, all_bins, @index, edit gap)
-}
-
-// Returns a selection's first piece at `from..to`, trimmed to that range.
-pub fn Stock.first_match(self, selection: Selection, from: Int, to: Int) -> Match? {
-  proved require @is_valid(), 0 <= from <= to <= @quantity()
-
-  proof exact_counts_have_entries(@index, @tree.slots())
-  var gap = Gap {}
-  @tree.first_match(selection, from, to, all_bins, @index, edit gap)
-}
-
-// If many pieces share this bin, spreads them out, so that no later search has to go through them.
-pub fn Stock.relieve(edit self, bin: Bin) {
-  proved require @is_valid()
-  claim @is_valid() and @units() == (old self).units()
-  claim if (old self).is_joined() { @is_joined() }
-
-  _ = @tree.relieve(bin, all_bins, edit @index)  // The whole tree always has room.
-  proof bins_change_nothing_else(@tree, old @tree)
 }
 
 // Inserts a piece so that it starts at `at`. If that's inside another piece, it cuts that in two.
@@ -103,6 +86,71 @@ pub fn Stock.remove(edit self, at: Int, amount: Int) -> List<Piece> {
   removed = @remove_pieces(at, amount)
   @rejoin(at)
   removed
+}
+
+// Removes all of a selection that's among the `amount` units at `at`, and returns its pieces.
+pub fn Stock.remove_selected(edit self, selection: Selection, at: Int, amount: Int) -> List<Piece> {
+  spec before = (old self).units()
+
+  proved require @is_valid(), @is_joined(), 0 <= at <= at + amount <= @quantity()
+  claim @is_valid() and @is_joined()
+  claim units_of(result) == selection.among(before[at..at + amount]) and is_joined(result)
+  claim @units() == before[..at] + selection.others(before[at..at + amount]) + before[at + amount..]
+
+  // The units at `next..end` are still to be searched.
+  var removed = List<Piece>(), next = at, end = at + amount
+  while next < end {
+    // This is where the unit at `next` was before the call, when those removed were ahead of it.
+    spec passed = next + at + amount - end
+    spec kept = before[..at] + selection.others(before[at..passed])
+
+    invariant @is_valid() and @is_joined()
+    invariant at <= next <= end <= at + amount
+    invariant units_of(removed) == selection.among(before[at..passed]) and is_joined(removed)
+    invariant @units() == kept + before[passed..]
+    invariant next == kept.size
+
+    found = @first_match(selection, next, end) else {
+      proof none_if_absent(selection, @units(), next, end)
+      prove @units()[next..end] == before[passed..at + amount]
+      proof selects_in_parts(selection, before[at..passed], before[passed..at + amount])
+      break
+    }
+
+    Binned { piece, bin } = found.binned
+    spec start = passed + found.at - next
+    proof none_if_absent(selection, @units(), next, found.at)
+    prove @units()[next..found.at] == before[passed..start]
+    proof selects_next(selection, before, at, passed, start, piece)
+    _ = @remove(found.at, piece.quantity())
+    next = found.at
+    end -= piece.quantity()
+    add_joining(edit removed, piece)
+
+    // Taking everything passes over nothing, however crowded its bin is.
+    if selection is not :everything { @relieve(bin) }
+  }
+
+  removed
+}
+
+// Returns a selection's first piece at `from..to`, trimmed to that range.
+fn Stock.first_match(self, selection: Selection, from: Int, to: Int) -> Match? {
+  proved require @is_valid(), 0 <= from <= to <= @quantity()
+
+  proof exact_counts_have_entries(@index, @tree.slots())
+  var gap = Gap {}
+  @tree.first_match(selection, from, to, all_bins, @index, edit gap)
+}
+
+// If many pieces share this bin, spreads them out, so that no later search has to go through them.
+fn Stock.relieve(edit self, bin: Bin) {
+  proved require @is_valid()
+  claim @is_valid() and @units() == (old self).units()
+  claim if (old self).is_joined() { @is_joined() }
+
+  _ = @tree.relieve(bin, all_bins, edit @index)  // The whole tree always has room.
+  proof bins_change_nothing_else(@tree, old @tree)
 }
 
 // If two pieces meet at `at`, and were adjacent in the same lot, makes them one.
