@@ -10,7 +10,7 @@ must only panic explicitly
 must terminate
 
 import ./ends
-import ./pieces { add_joining, is_joined, units_around, units_of, worth }
+import ./pieces { add_stretch, is_joined, quantity_in, units_of, worth }
 import ./selections { selects_by_piece }
 import ./stock { Stock }
 
@@ -251,15 +251,7 @@ pub fn Queue.push_back_displacing(edit self, take piece: Piece) -> List<Piece> {
   claim @quantity() == min(all.size, @capacity)
   claim never panics except ["deep recursion"]
 
-  size = piece.quantity()
-  staying = min(size, @capacity)
-  var displaced = @contents.remove(0, max(staying - @room(), 0))
-  if staying > 0 {
-    @contents.insert(@quantity(), piece.slice(size - staying, size))
-  }
-
-  if staying < size { add_joining(edit displaced, piece.slice(0, size - staying)) }
-  displaced
+  @push_displacing([piece], :back)
 }
 
 // Adds a piece at the front, and returns whatever that forces out of the back. If the piece is
@@ -272,20 +264,36 @@ pub fn Queue.push_front_displacing(edit self, take piece: Piece) -> List<Piece> 
   claim @quantity() == min(all.size, @capacity)
   claim never panics except ["deep recursion"]
 
-  size = piece.quantity()
+  @push_displacing([piece], :front)
+}
+
+// Adds a block of pieces at one end, and returns whatever that forces out of the other. This,
+// `push_nearest` and `add_stretch` are inline so that a push of one piece doesn't pay for their
+// loops.
+inline fn Queue.push_displacing(edit self, block: [Piece], to: End) -> List<Piece> {
+  spec all = to.adding(units_of(block), (old self).units())
+
+  proved require units_of(block).size <= Int.max_value()
+  claim to.adding(@units(), units_of(result)) == all and is_joined(result)
+  claim @quantity() == min(all.size, @capacity)
+
+  // Room is made first, since the stock and the block together may be more than an Int can count.
+  size = quantity_in(block)
   staying = min(size, @capacity)
-  var displaced = List<Piece>()
-  if staying < size { displaced.push(piece.slice(staying, size)) }
-
   excess = max(staying - @room(), 0)
-  forced_out = @contents.remove(@quantity() - excess, excess)
-  for at, next in forced_out {
-    invariant units_of(displaced) == piece.units()[staying..] + units_of(forced_out[..at])
+  var forced_out = @contents.remove(if to == :front { @quantity() - excess } else { 0 }, excess)
+  @contents.push_nearest(block, staying, to)
+  if staying == size { return forced_out }
 
-    add_joining(edit displaced, next)
+  // The rest of the block passes straight through, and comes out after all that the queue held.
+  if to == :back {
+    add_stretch(edit forced_out, block, 0, size - staying)
+    return forced_out
   }
 
-  if staying > 0 { @contents.insert(0, piece.slice(0, staying)) }
+  var displaced = List<Piece>()
+  add_stretch(edit displaced, block, staying, size)
+  add_stretch(edit displaced, forced_out, 0, excess)
   displaced
 }
 
@@ -462,49 +470,8 @@ pub fn Queue.move_displacing(edit self, portion: Portion, edit target: Queue, to
   claim never panics except ["deep recursion"]
 
   taken = @remove_portion(portion)
-  displaced = match to {
-    :front => target.push_all_front_displacing(taken)
-    :back => target.push_all_back_displacing(taken)
-  }
-
+  displaced = target.push_displacing(taken, to)
   Moved { taken, displaced }
-}
-
-fn Queue.push_all_back_displacing(edit self, block: [Piece]) -> List<Piece> {
-  spec before = (old self).units()
-
-  proved require units_of(block).size <= Int.max_value()
-  claim units_of(result) + @units() == before + units_of(block) and is_joined(result)
-  claim @quantity() == min(before.size + units_of(block).size, @capacity)
-
-  var displaced = Stock()
-  for done, piece in block {
-    invariant displaced.is_valid() and displaced.is_joined()
-    invariant displaced.units() + @units() == before + units_of(block[..done])
-
-    proof units_around(block, done)
-    displaced.insert_all(displaced.quantity(), @push_back_displacing(piece))
-  }
-
-  displaced.read(0, displaced.quantity())
-}
-
-fn Queue.push_all_front_displacing(edit self, block: [Piece]) -> List<Piece> {
-  spec before = (old self).units()
-
-  proved require units_of(block).size <= Int.max_value()
-  claim @units() + units_of(result) == units_of(block) + before and is_joined(result)
-  claim @quantity() == min(before.size + units_of(block).size, @capacity)
-
-  var displaced = Stock()  // Unlike a list, it can grow at the front without shifting the rest.
-  for at, piece in reverse block {
-    invariant @units() + displaced.units() == units_of(block[at..]) + before
-
-    proof units_around(block, at)
-    displaced.insert_all(0, @push_front_displacing(piece))
-  }
-
-  displaced.read(0, displaced.quantity())
 }
 
 fn Portion.amount(self) -> Int {

@@ -184,6 +184,32 @@ pub fn add_joining(edit list: List<Piece>, take piece: Piece) {
   }
 }
 
+// Adds the units at `from..to` of a block to the end of a list, as `add_joining` does.
+pub inline fn add_stretch(edit list: List<Piece>, block: [Piece], from: Int, to: Int) {
+  proved require 0 <= from <= to <= units_of(block).size <= Int.max_value()
+  claim units_of(list) == units_of(old list) + units_of(block)[from..to]
+  claim if is_joined(old list) { is_joined(list) }
+
+  var at = 0
+  for done, piece in block {
+    invariant at == units_of(block[..done]).size
+    invariant units_of(list) == units_of(old list) + units_of(block)[from..at.clamp(from, to)]
+
+    proof units_around(block, done)
+    first = max(from - at, 0)
+    last = min(to - at, piece.quantity())
+    if first < last { add_joining(edit list, piece.slice(first, last)) }
+    at += piece.quantity()
+  }
+}
+
+pub fn quantity_in(block: [Piece]) -> Int {
+  proved require units_of(block).size <= Int.max_value()
+  claim result == units_of(block).size
+
+  block.sum(piece => piece.quantity())
+}
+
 // Adds up the pieces' shares of a total. The sum for several lots may not fit in an Int.
 pub fn sum_shares(list: [Piece], name: Str) -> i128 {
   claim result == worth(units_of(list), name)

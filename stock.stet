@@ -8,7 +8,8 @@ import ./bins { Bin, all_bins }
 import ./ends { End }
 import ./index { Gap, Index, Mark, exact_counts_have_entries }
 import ./pieces {
-  Piece, Unit, add_joining, continues_at, is_joined, push_keeps_joined, units_around, units_of,
+  Piece, Unit, add_joining, continues_at, is_joined, push_keeps_joined, quantity_in, units_around,
+  units_of,
 }
 import ./selections { Selection, none_if_absent, selects_in_parts, selects_next }
 import ./tree {
@@ -72,6 +73,37 @@ pub fn Stock.insert_all(edit self, at: Int, block: [Piece]) {
     proof units_around(block, done)
     @insert(next, piece)
     next += piece.quantity()
+  }
+}
+
+// Adds to one end the `amount` units of a block that would be nearest that end, in their order.
+pub inline fn Stock.push_nearest(edit self, block: [Piece], amount: Int, to: End) {
+  spec before = (old self).units()
+
+  proved require @is_valid(), 0 <= amount <= units_of(block).size <= Int.max_value()
+  proved require @quantity() + amount <= Int.max_value()
+  claim @is_valid() and @units() == to.adding(to.nearest(units_of(block), amount), before)
+  claim if (old self).is_joined() { @is_joined() }
+
+  // The innermost piece goes first, so that each goes in at the very end and gets a bin of its own.
+  var remaining = quantity_in(block)
+  for done in 0..block.size {
+    spec rest = if to == :front { block[..block.size - done] } else { block[done..] }
+    spec added = to.beyond(to.nearest(units_of(block), amount), min(remaining, amount))
+
+    invariant remaining == units_of(rest).size
+    invariant @is_valid() and @units() == to.adding(added, before)
+
+    at = if to == :front { block.size - 1 - done } else { done }
+    proof units_around(block, at)
+    size = block[at].quantity()
+    remaining -= size
+    kept = min(amount - remaining, size)
+    if kept <= 0 { continue }
+    match to {
+      :front => @insert(0, block[at].slice(0, kept))
+      :back => @insert(@quantity(), block[at].slice(size - kept, size))
+    }
   }
 }
 

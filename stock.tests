@@ -55,6 +55,14 @@ fn Stock.fullest_bin(self) -> (Bin, Int) {
   sizes.into_list().max_by(entry => entry.1) else never
 }
 
+test "the pieces of a block that's pushed at either end each get a bin of their own" {
+  var stock = Stock()
+  stock.insert(0, Lot(0, "g", 1).whole())
+  block = List.filled_by(200, n => Lot(n + 1, "g", 2).whole())
+  stock.push_nearest(block, 301, each(End.all))
+  expect stock.quantity() == 302 and stock.fullest_bin().1 == 1
+}
+
 test "relieving a crowded bin spreads out its pieces, and the index follows them" {
   var stock = Stock()
   stock.insert(0, Lot(0, "g0", 5000).whole())
