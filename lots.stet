@@ -209,7 +209,7 @@ pub fn Queue.insert(edit self, at: Int, take piece: Piece) fails OutOfRange | No
   claim never panics except ["deep recursion"]
 
   @check_range(at, 0)
-  @check_room(piece)
+  @check_room(piece.quantity())
   @contents.insert(at, piece)
 }
 
@@ -223,7 +223,7 @@ pub fn Queue.push_front(edit self, take piece: Piece) fails NoRoom {
   claim if fails NoRoom(e) { e.amount == added.size and e.room == @room() }
   claim never panics except ["deep recursion"]
 
-  @check_room(piece)
+  @check_room(piece.quantity())
   @contents.insert(0, piece)
 }
 
@@ -237,7 +237,7 @@ pub fn Queue.push_back(edit self, take piece: Piece) fails NoRoom {
   claim if fails NoRoom(e) { e.amount == added.size and e.room == @room() }
   claim never panics except ["deep recursion"]
 
-  @check_room(piece)
+  @check_room(piece.quantity())
   @contents.insert(@quantity(), piece)
 }
 
@@ -436,9 +436,9 @@ pub fn Queue.move(edit self, portion: Portion, edit target: Queue, to: End) -> L
 
   claim never panics except ["deep recursion"]
 
-  if portion.amount() > target.room() {
-    @check_portion(portion)
-    fail NoRoom { amount: portion.amount(), room: target.room() }
+  target.check_room(portion.amount()) catch no_room {
+    @check_portion(portion)  // The source's refusal comes first.
+    fail no_room
   }
 
   moved = @remove_portion(portion)
@@ -505,8 +505,8 @@ fn Queue.check_range(self, at: Int, amount: Int) fails OutOfRange {
   }
 }
 
-fn Queue.check_room(self, piece: Piece) fails NoRoom {
-  if piece.quantity() > @room() { fail NoRoom { amount: piece.quantity(), room: @room() } }
+fn Queue.check_room(self, amount: Int) fails NoRoom {
+  if amount > @room() { fail NoRoom { amount, room: @room() } }
 }
 
 // Adds up the pieces' shares of a total. The sum for several lots may not fit in an Int.
