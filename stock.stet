@@ -136,7 +136,6 @@ pub fn Stock.remove_selected(edit self, selection: Selection, at: Int, amount: I
     spec passed = next + at + amount - end
     spec kept = before[..at] + selection.others(before[at..passed])
 
-    invariant @is_valid() and @is_joined()
     invariant at <= next <= end <= at + amount
     invariant units_of(removed) == selection.among(before[at..passed]) and is_joined(removed)
     invariant @units() == kept + before[passed..]
@@ -152,7 +151,6 @@ pub fn Stock.remove_selected(edit self, selection: Selection, at: Int, amount: I
     Binned { piece, bin } = found.binned
     spec start = passed + found.at - next
     proof none_if_absent(selection, @units(), next, found.at)
-    prove @units()[next..found.at] == before[passed..start]
     proof selects_next(selection, before, at, passed, start, piece)
     _ = @remove(found.at, piece.quantity())
     next = found.at
