@@ -136,6 +136,7 @@ pub fn Stock.remove_selected(edit self, selection: Selection, at: Int, amount: I
     spec passed = next + at + amount - end
     spec kept = before[..at] + selection.others(before[at..passed])
 
+    decreases end
     invariant at <= next <= end <= at + amount
     invariant units_of(removed) == selection.among(before[at..passed]) and is_joined(removed)
     invariant @units() == kept + before[passed..]

@@ -71,8 +71,9 @@ pub fn Tree.count_matches(
   Count { found: first.found + here + rest.found, depth: @quantity - far.quantity + rest.depth }
 }
 
-// A matching piece that starts at position `at`.
-pub data Match { at: Int, binned: Binned }
+// A matching piece that starts at position `at`. The `where` lets an importer prove that the loop
+// in `Stock.remove_selected` ends, which it has to do without the claims.
+pub data Match { at: Int, binned: Binned } where at >= 0
 
 // Returns a selection's first piece at `from..to`, trimmed to that range, which may reach past
 // either end.
