@@ -29,7 +29,7 @@ petrol #2 [0..20] costs 3500
 The program in examples/pipeline.stet is a longer demo. To take stock by its label or its id, or to move it between queues, see [Picks, recalls and moves](#picks-recalls-and-moves). Read [What to watch for](#what-to-watch-for) before you put real stock in a queue.
 
 ## What you can rely on
-The compiler proves these promises for every input.
+The compiler proves these promises for every input. They start from what you push, so a piece that you push twice counts twice.
 - **Nothing is lost or made up.** Every unit stays in order, and however a lot is cut up, its pieces' shares add up to exactly its totals.
 - **Small draws never drift.** Many small draws cost exactly what one draw of the same stretch would.
 - **Pieces rejoin only where they were cut.** Two neighbors become one piece if they were adjacent in the same lot, and never otherwise.
